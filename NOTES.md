@@ -1,0 +1,18 @@
+# Notes
+
+## Open questions
+SPEC.md is a short brief. These are the readings that were chosen where it could go another way.
+
+- **May a fish be carried to a square that another is leaving?** No. "Worked out from the position before the stroke" is taken to mean that the square had to be empty before the stroke, so there are no chains.
+- **Is "the jaw square" where the jaw starts, passes or lands?** Where it lands. A fish that would end up under the sail or the tail makes the stroke illegal.
+- **What is riding the wake?** A move that the shoal chooses: three squares upstream, for a fish in the wake or a line that has one. The pull alone could never carry a fish out of the river.
+- **What if neither side makes progress?** Night falls after 40 turns, and fish that are still swimming didn't get through.
+
+## Rules that must always hold
+1. Caught, escaped and swimming fish always total twelve, and a fish that's caught or has escaped stays so.
+2. A fish is caught only in the square where the jaw lands.
+3. All displacement is worked out from the position before the stroke, so it never matters which fish is looked at first.
+4. Two fish pushed toward one square both stay put.
+5. Nothing shares a square, and nothing leaves the river except a fish that swims out upstream.
+6. The shoal moves one fish or one touching line, and goes farther than a square only by riding the wake.
+7. The match is fair: both games start alike, the computer plays by my rules, every game ends, and whoever got more fish through wins.
