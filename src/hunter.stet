@@ -1,0 +1,74 @@
+// The spinosaurus: where its body lies, where each stroke takes it, and how it moves the water.
+import ./river { Direction, Square, left_of, right_of }
+
+pub type Stroke = paddle | lunge | turn_left | turn_right | back | thrash
+
+pub fn Stroke.is_turn(self) -> Bool { self is :turn_left | :turn_right }
+
+// The sail is the middle square, with the jaw in front of it and the tail behind.
+pub data Hunter { sail: Square, facing: Direction, has_just_turned: Bool = false }
+  where fits(sail, facing)
+
+pub fn fits(sail: Square, facing: Direction) -> Bool {
+  sail.step(facing) is not none and sail.step(facing, -1) is not none
+}
+
+pub fn Hunter.jaw(self) -> Square { @sail.step(@facing) else panic("a hunter fits in the river") }
+
+fn Hunter.ahead(self, square: Square) -> Int { @sail.offset_to(square, @facing) }
+fn Hunter.leftward(self, square: Square) -> Int { @sail.offset_to(square, left_of(@facing)) }
+
+pub fn Hunter.covers(self, square: Square) -> Bool {
+  -1 <= @ahead(square) <= 1 and @leftward(square) == 0
+}
+
+pub fn Hunter.is_beside(self, square: Square) -> Bool {
+  -1 <= @ahead(square) <= 1 and @leftward(square).abs() == 1
+}
+
+// The wake is the block of three squares by three behind the tail.
+pub fn Hunter.has_in_wake(self, square: Square) -> Bool {
+  -4 <= @ahead(square) <= -2 and -1 <= @leftward(square) <= 1
+}
+
+// Where the next stroke, whichever it is, sends the water in this square. Returns none if that
+// water is still, or is driven against the edge of the river.
+pub fn Hunter.flow(self, from: Square) -> Square? {
+  // Water beside the body goes one square straight out.
+  claim if @is_beside(from) { result == from.step(left_of(@facing), @leftward(from)) }
+
+  // Water in the wake goes one square forward, and onto the line behind the tail.
+  claim if @has_in_wake(from) {
+    result is some(to) and @ahead(to) == @ahead(from) + 1 and @leftward(to) == 0
+  }
+
+  claim if not @is_beside(from) and not @has_in_wake(from) { result is none }
+
+  if @is_beside(from) {
+    from.step(if @leftward(from) > 0 { left_of(@facing) } else { right_of(@facing) })
+  } else if @has_in_wake(from) {
+    (try from.step(@facing)).step(right_of(@facing), @leftward(from))
+  } else {
+    none
+  }
+}
+
+// The hunter turns slowly: a quarter at a time, and never twice running.
+pub fn Hunter.is_too_slow_for(self, stroke: Stroke) -> Bool {
+  stroke.is_turn() and @has_just_turned
+}
+
+// Returns none if the stroke would take any of the body out of the river.
+pub fn Hunter.after(self, stroke: Stroke) -> Hunter? {
+  (sail, facing) = match stroke {
+    :paddle => (try @sail.step(@facing), @facing)
+    :lunge => (try @sail.step(@facing, 2), @facing)
+    :back => (try @sail.step(@facing, -1), @facing)
+    :turn_left => (@sail, left_of(@facing))
+    :turn_right => (@sail, right_of(@facing))
+    :thrash => (@sail, @facing)
+  }
+
+  if not fits(sail, facing) { return none }
+  Hunter { sail, facing, has_just_turned: stroke.is_turn() }
+}
