@@ -1,0 +1,90 @@
+// One game: whose turn it is, which moves are allowed, and when it ends.
+import ./hunter { Hunter, Stroke }
+import ./river { Square }
+import ./shoal { Shoal, size }
+import ./swim { Line, Swim, after_swim }
+import ./wash { wash }
+
+// A turn is a move by the shoal, and then a stroke.
+pub const turns_until_night = 40
+
+pub type Side = shoal | hunter
+pub type Move = swim(Line, Swim) | wait | stroke(Stroke)
+pub type Refusal = out_of_turn | too_slow | aground | fish_in_the_way
+
+// The hunter doesn't start along a bank, where it could never turn.
+pub type StartingLane = Int where 1 <= it <= 5
+
+pub type Game {
+  pub readonly shoal: Shoal,
+  pub readonly hunter: Hunter,
+  pub readonly to_move: Side = :shoal,
+  pub readonly turns_left: Size = turns_until_night,
+}
+  // Nothing shares a square.
+  claim @shoal.is_spread_out() and @shoal.is_clear_of(@hunter)
+
+pub fn Game.new(lane: StartingLane) -> Game {
+  Game {
+    shoal: Shoal.new(),
+    hunter: Hunter { sail: Square { column: 7, lane }, facing: :downstream },
+  }
+}
+
+pub fn Move.side(self) -> Side {
+  if self is :stroke(_) { :hunter } else { :shoal }
+}
+
+pub fn Game.is_over(self) -> Bool { @turns_left == 0 or @shoal.swimming() == 0 }
+
+spec fn Game.moves_left(self) -> Int {
+  2 * @turns_left - if @to_move is :hunter { 1 } else { 0 }
+}
+
+// This is the only way that a game changes, for the player and the computer alike.
+pub fn Game.after(self, move: Move) -> Game {
+  // The sides alternate, and every move brings the night closer.
+  claim if succeeds { move.side() == @to_move and result.to_move != @to_move }
+  claim if succeeds { 0 <= result.moves_left() == @moves_left() - 1 }
+
+  // Nobody is ever left without a move.
+  claim if not @is_over() and move.side() == @to_move and move is :wait | :stroke(:thrash) {
+    succeeds
+  }
+
+  // A fish is caught when the jaw lands on it, and in no other way. One that is caught or has
+  // escaped stays so.
+  claim if succeeds {
+    every id in 0..size {
+      match @shoal.fish[id] {
+        :swimming(at) => (result.shoal.fish[id] is :caught) == (at == result.hunter.jaw())
+        :caught | :escaped => result.shoal.fish[id] == @shoal.fish[id]
+      }
+    }
+  }
+
+  // A stroke's displacement is worked out from the position before it.
+  claim if succeeds {
+    match move {
+      :stroke(_) => result.shoal == wash(@shoal, @hunter, result.hunter)
+      :swim(_, _) | :wait => result.hunter == @hunter
+    }
+  }
+
+  if @is_over() or move.side() != @to_move { fail Refusal.out_of_turn }
+  match move {
+    :wait => Game { ..self, to_move: :hunter }
+    :swim(line, swim) => {
+      Game { ..self, shoal: after_swim(@shoal, @hunter, line, swim), to_move: :hunter }
+    }
+    :stroke(stroke) => @after_stroke(stroke)
+  }
+}
+
+fn Game.after_stroke(self, stroke: Stroke) -> Game {
+  if @hunter.is_too_slow_for(stroke) { fail Refusal.too_slow }
+  hunter = @hunter.after(stroke) else fail Refusal.aground
+  shoal = wash(@shoal, @hunter, hunter)
+  if not shoal.is_clear_of(hunter) { fail Refusal.fish_in_the_way }
+  Game { shoal, hunter, to_move: :shoal, turns_left: @turns_left - 1 }
+}
