@@ -1,0 +1,40 @@
+fn opening() -> Scene {
+  game = Game.new(3)
+  Scene { game, flow_of: game.hunter, shows_danger: true }
+}
+
+// The two rows of a square, with a slash between them.
+fn text_at(scene: Scene, column: Int, lane: Int) -> Text {
+  var frame = Frame.new((width, height))
+  draw(edit frame, scene)
+  screen = frame.text()
+  rows = screen.lines()[1 + 2 * lane..3 + 2 * lane].map(row => {
+    row.pad_end(3 * width).char_list()[7 * column..7 * column + 7].map(char => "{char}").join("")
+  })
+
+  rows.join("/")
+}
+
+test "a fish shows its letter" {
+  expect text_at(opening(), 1, 0) == "><A>┼┼ /       "
+  expect text_at(opening(), 0, 6) == "><L>┼┼ /       "
+}
+
+test "the water shows where it will flow, and which of it is the wake" {
+  expect text_at(opening(), 6, 2) == "       /   ↑   "
+  expect text_at(opening(), 9, 2) == "       / ~ ↙ ~ "
+  expect text_at(opening(), 10, 3) == "       / ~ ← ~ "
+}
+
+test "squares that the jaw can reach are marked" {
+  expect text_at(opening(), each(4, 5), 3) == "       / !   ! "
+  expect text_at(opening(), 7, 4) == "       / ! ↓ ! "
+  expect text_at(opening(), 3, 3) == "       /       "
+}
+
+test "just after a turn, the hunter lies across the river and its flanks are safe" {
+  game = Game.new(3).after(:wait).after(:stroke(each(:turn_left, :turn_right)))
+  scene = Scene { game, flow_of: game.hunter, shows_danger: true }
+  expect text_at(scene, 6, 3) == "       /   ←   "
+  expect text_at(scene, 7, each(2, 3, 4)).contains("█")
+}
