@@ -1,0 +1,133 @@
+// A match in progress, as the player handles it. This module knows nothing about the screen.
+import random
+import ./computer { Level }
+import ./contest { Contest }
+import ./game { Game, Move, Refusal, Side }
+import ./hunter { Stroke }
+import ./report
+import ./river { Direction, left_of, right_of }
+import ./selection { Selection }
+import ./shoal { FishId }
+import ./swim { Swim, SwimRefusal }
+
+// A stroke that the player is looking at, and the position that it would lead to.
+pub data Preview { stroke: Stroke, game: Game }
+
+pub type Play {
+  pub readonly contest: Contest,
+  pub readonly level: Level,
+  pub readonly selection: Selection,
+  pub readonly preview: Preview? = none,
+
+  // The last two moves, in words.
+  pub readonly news: List<Text> = [],
+
+  // Why the player's last key did nothing.
+  pub readonly notice: Text? = none,
+  rng: random.Rng,
+}
+
+pub fn Play.new(side: Side, level: Level, seed: u64) -> Play {
+  var rng = random.new(seed)
+  contest = Contest.new(side, 1 + rng.below(5))
+  Play { contest, level, selection: Selection.new(), rng }
+}
+
+fn Play.is_turn_as(self, side: Side) -> Bool {
+  @contest.to_move() == :human and @contest.human_side == side
+}
+
+fn Play.make(edit self, move: Move) {
+  before = @contest.game
+  @contest.play(move)
+  @selection.follow(@contest.game.shoal)
+  @news = @news.last_items(1) + [report.describe(before, move, @contest.game)]
+  @preview = none
+  @notice = none
+}
+
+// This works during the computer's turn too, so that a quick player doesn't lose a line's first
+// end.
+pub fn Play.pick(edit self, id: FishId) {
+  if @contest.game.shoal.fish[id] is :swimming(_) {
+    @selection.pick(@contest.game.shoal, id)
+    @notice = none
+  } else {
+    @notice = "Fish {report.letter(id)} has left the river."
+  }
+}
+
+pub fn Play.swim(edit self, swim: Swim) {
+  if not @is_turn_as(:shoal) { return }
+  line = @selection.line(@contest.game.shoal) else {
+    @notice = "Pick a fish first, by its letter."
+    return
+  }
+
+  @make(:swim(line, swim)) catch e {
+    match e {
+      SwimRefusal(refusal) => @notice = report.swim_refusal_text(refusal)
+      Refusal(_) => panic("it's the shoal's turn")
+    }
+  }
+
+  @selection.close()
+}
+
+pub fn Play.wait(edit self) {
+  if not @is_turn_as(:shoal) { return }
+  @make(:wait) catch _ { panic("the shoal can always wait") }
+  @selection.close()
+}
+
+// Previews a stroke, or makes it if it's already being previewed.
+pub fn Play.try_stroke(edit self, stroke: Stroke) {
+  if not @is_turn_as(:hunter) { return }
+  if @preview?.stroke == stroke { return @confirm() }
+  @cancel()
+  game = @contest.game.after(:stroke(stroke)) catch e {
+    match e {
+      Refusal(refusal) => @notice = report.refusal_text(refusal)
+      SwimRefusal(_) => panic("a stroke isn't a swim")
+    }
+
+    return
+  }
+
+  @preview = Preview { stroke, game }
+}
+
+// Tries the stroke that heads the way that an arrow key points.
+pub fn Play.steer(edit self, direction: Direction) {
+  facing = @contest.game.hunter.facing
+  @try_stroke(match direction {
+    _ if direction == facing => :paddle
+    _ if direction == left_of(facing) => :turn_left
+    _ if direction == right_of(facing) => :turn_right
+    else => :back
+  })
+}
+
+pub fn Play.confirm(edit self) {
+  stroke = @preview?.stroke else return
+  @make(:stroke(stroke)) catch _ { panic("only legal strokes are previewed") }
+}
+
+pub fn Play.cancel(edit self) {
+  @selection = Selection.new()
+  @preview = none
+  @notice = none
+}
+
+pub fn Play.move_computer(edit self) {
+  require @contest.to_move() == :computer
+
+  move = computer.choose(@contest.game, @level, edit @rng)
+  @make(move) catch _ { panic("the computer only considers legal moves") }
+}
+
+pub fn Play.swap_sides(edit self) {
+  @contest.swap_sides()
+  @cancel()
+  @news.clear()
+}
