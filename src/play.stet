@@ -8,7 +8,7 @@ import ./report
 import ./river { Direction, left_of, right_of }
 import ./selection { Selection }
 import ./shoal { FishId }
-import ./swim { Swim, SwimRefusal }
+import ./swim { Swim, SwimRefusal, swim_refusal }
 
 // A stroke that the player is looking at, and the position that it would lead to.
 pub data Preview { stroke: Stroke, game: Game }
@@ -72,6 +72,12 @@ pub fn Play.swim(edit self, swim: Swim) {
   }
 
   @selection.close()
+}
+
+pub fn Play.can_ride(self) -> Bool {
+  game = @contest.game
+  line = @selection.line(game.shoal) else return false
+  swim_refusal(game.shoal, game.hunter, line, :ride) is none
 }
 
 pub fn Play.wait(edit self) {

@@ -1,0 +1,138 @@
+// The screen and the keys while a game is being played.
+import extra/term_ui as ui
+import extra/tui { Key, Style }
+import ./board { Scene }
+import ./game { Side }
+import ./play { Play }
+import ./report { letter }
+import ./river { Direction }
+import ./shoal
+import ./swim { Swim }
+
+// The computer pauses, so that the player can see their own move first.
+pub const computer_pause = 450ms
+
+const warning_turns = 5
+
+const arrows: [(Key, Direction, Swim); 4] = [
+  (:right, :upstream, :upstream),
+  (:left, :downstream, :downstream),
+  (:up, :north, :north),
+  (:down, :south, :south),
+]
+
+pub table side_name(side: Side) -> Str {
+  :shoal  => "the shoal"
+  :hunter => "the spinosaurus"
+}
+
+table key_help(side: Side) -> Str {
+  :shoal  => "a-l pick   arrows swim   r ride the wake   Space wait   q quit"
+  :hunter => "arrows steer   l lunge   t thrash   Enter confirm   q quit"
+}
+
+pub fn show(edit play: Play) {
+  header(play)
+  ui.canvas(height: :fixed(board.height), (edit frame) => board.draw(edit frame, scene(play)))
+  news(play)
+  ui.spacer()
+  if play.notice is some(notice) {
+    ui.label(notice, style: Style { color: :red, bold: true })
+  } else {
+    ui.label(prompt(play), style: Style { bold: true })
+  }
+
+  ui.label(key_help(play.contest.human_side), style: Style { dim: true })
+
+  match play.contest.human_side {
+    :shoal => shoal_keys(edit play)
+    :hunter => hunter_keys(edit play)
+  }
+
+  if ui.is_pressed(:escape) { play.cancel() }
+  if play.contest.to_move() == :computer and ui.after("computer", computer_pause) {
+    play.move_computer()
+  }
+}
+
+fn header(play: Play) {
+  game = play.contest.game
+  ui.row(() => {
+    title = "Game {play.contest.game_number()} of 2: you are {side_name(play.contest.human_side)}"
+    ui.label(title, style: Style { bold: true })
+    ui.spacer()
+    style = Style { color: if game.turns_left <= warning_turns { :red } else { :usual } }
+    ui.label("{game.turns_left.with_noun("turn", "turns")} until night", style: style)
+  })
+
+  ui.row(() => {
+    fish = game.shoal
+    ui.label("Swimming {fish.swimming()}   Escaped {fish.escaped()}   Caught {fish.caught()}")
+    ui.spacer()
+    ui.label(target(play))
+  })
+}
+
+// In the second game, this is the number to beat.
+fn target(play: Play) -> Text {
+  is_hunting = play.contest.human_side is :hunter
+  first = play.contest.shoal_of(if is_hunting { :human } else { :computer }) else return ""
+  "{if is_hunting { "You" } else { "The computer" }} got {first.escaped()} through"
+}
+
+fn scene(play: Play) -> Scene {
+  game = play.contest.game
+  Scene {
+    game: play.preview?.game else game,
+    flow_of: game.hunter,
+    selected: play.selection.ids,
+    shows_danger: play.contest.human_side is :shoal,
+  }
+}
+
+fn news(play: Play) {
+  if play.preview is some(preview) {
+    outcome = report.describe(play.contest.game, :stroke(preview.stroke), preview.game)
+    ui.text("Preview: {outcome}", style: Style { color: :cyan })
+  } else {
+    for line in play.news { ui.text(line) }
+  }
+}
+
+fn prompt(play: Play) -> Str {
+  player = play.contest.to_move() else return "The game is over."
+  if player is :computer { return "The computer is moving…" }
+  match play.contest.human_side {
+    :hunter if play.preview is none => "Choose a stroke, to see what it would do."
+    :hunter => "Press the same key again, or Enter, to make this stroke. Esc takes it back."
+    :shoal if play.selection.ids.is_empty() =>
+      "Type a fish's letter, or the letters at both ends of a touching line."
+    :shoal if play.can_ride() => "You're in the wake! Press r to ride it three squares upstream."
+    :shoal => "Swim with the arrows, or pick other fish. The jaw can reach the ! squares."
+  }
+}
+
+fn shoal_keys(edit play: Play) {
+  for id in 0..shoal.size {
+    if ui.is_pressed(:char(letter(id).lower_ascii())) or ui.is_pressed(:char(letter(id))) {
+      play.pick(id)
+    }
+  }
+
+  for (key, _, swim) in arrows {
+    if ui.is_pressed(key) { play.swim(swim) }
+  }
+
+  if ui.is_pressed(:char('r')) { play.swim(:ride) }
+  if ui.is_pressed(:char(' ')) { play.wait() }
+}
+
+fn hunter_keys(edit play: Play) {
+  for (key, direction, _) in arrows {
+    if ui.is_pressed(key) { play.steer(direction) }
+  }
+
+  if ui.is_pressed(:char('l')) { play.try_stroke(:lunge) }
+  if ui.is_pressed(:char('t')) { play.try_stroke(:thrash) }
+  if ui.is_pressed(:enter) { play.confirm() }
+}

@@ -1,0 +1,49 @@
+const right = "\x1b[C"
+const up = "\x1b[A"
+
+fn render(edit session: ui.Session, edit play: Play) -> Text {
+  session.render((edit provider) => with ui.View = edit provider { show(edit play) }).text()
+}
+
+// Gives the computer time to move before each group of keys.
+fn screen_after(side: Side, groups: [Str]) -> Text {
+  var play = Play.new(side, :easy, 1), session = ui.Session.new((80, 24))
+  var screen = render(edit session, edit play)
+  for keys in groups {
+    session.advance(computer_pause)
+    _ = render(edit session, edit play)
+    session.send_keys(keys)
+    screen = render(edit session, edit play)
+  }
+
+  screen
+}
+
+test "letters of either case pick a line, and an arrow moves it" {
+  screen = screen_after(:shoal, [each("ac", "CA"), right])
+  expect screen.contains("The line ABC swims upstream.") and screen.contains("computer is moving")
+  expect screen.contains("><G>┼┼        ><A>┼┼")
+}
+
+test "the computer answers, and the turn is counted" {
+  screen = screen_after(:shoal, [" ", ""])
+  expect screen.contains("The shoal waits.") and screen.contains("39 turns until night")
+}
+
+test "a held arrow makes only one move in a turn" {
+  expect screen_after(:shoal, ["a{right}{right}{right}"]) == screen_after(:shoal, ["a{right}"])
+}
+
+test "a ride outside the wake is refused" {
+  expect screen_after(:shoal, ["ar"]).contains("has to be in the wake")
+}
+
+test "the hunter sees a stroke before making it" {
+  expect screen_after(:hunter, ["l"]).contains("Preview: The spinosaurus lunges.")
+  expect screen_after(:hunter, [each("l", "lt")]).contains("40 turns")
+  expect screen_after(:hunter, [each("ll", "l\r")]).contains("39 turns")
+}
+
+test "a second turn is refused" {
+  expect screen_after(:hunter, ["{up}\r", right]).contains("You turn slowly")
+}
