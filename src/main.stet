@@ -6,8 +6,8 @@ import io
 import screen_io { ScreenIo }
 import terminal
 import extra/term_ui as ui
-import ./play { Play }
-import ./play_view
+import ./app { App }
+import ./view
 
 // A spinosaurus hunts twelve sawfish. Play either side against the computer, and then swap.
 data Options {
@@ -20,11 +20,10 @@ Options is cli.Cli
 const time_to_stop = 5s
 
 // Takes over the terminal, runs the view until it ends, and then puts the terminal back.
-fn run_on_screen(edit play: Play) -> ui.Ending {
+fn run_on_screen(edit app: App) -> ui.Ending {
   (ending, received) = terminal.full_screen(time_to_stop, screen => with ScreenIo = screen.io() {
-    ui.run(edit play, (edit draft, edit provider) => with ui.View = edit provider {
-      play_view.show(edit draft)
-      if ui.is_pressed(:char('q')) { ui.quit() }
+    ui.run(edit app, (edit draft, edit provider) => with ui.View = edit provider {
+      view.show(edit draft)
     })
   })
 
@@ -35,8 +34,8 @@ fn run_on_screen(edit play: Play) -> ui.Ending {
 
 fn main() -> u8 {
   options = cli.read<Options>("spinosaurus") catch e { return cli.report(e) }
-  var play = Play.new(:shoal, :normal, options.seed else u64(Random.below(1 << 32)))
-  ending = run_on_screen(edit play) catch e {
+  var app = App.new(options.seed else u64(Random.below(1 << 32)))
+  ending = run_on_screen(edit app) catch e {
     return io.report(1, "spinosaurus: can't use the terminal: {e}")
   }
 

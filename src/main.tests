@@ -13,8 +13,9 @@ with Env = FakeEnv.new(),
 test "q quits, and the terminal is put back" {
   // If the q were lost, the program would rightly keep running.
   run_as_written()
-  Stdin.after(1s, " ")
-  Stdin.after(2s, "q")
+  Stdin.after(1s, "f")
+  Stdin.after(2s, " ")
+  Stdin.after(3s, "qy")
   expect main() == 0 and Terminal.mode is :normal
 
   // Spaces are sent as cursor moves, so only single words can be found in the raw output.

@@ -27,14 +27,16 @@ pub table side_name(side: Side) -> Str {
 }
 
 table key_help(side: Side) -> Str {
-  :shoal  => "a-l pick   arrows swim   r ride the wake   Space wait   q quit"
-  :hunter => "arrows steer   l lunge   t thrash   Enter confirm   q quit"
+  :shoal  => "a-l pick   arrows swim   r ride the wake   Space wait   ? rules   q quit"
+  :hunter => "arrows steer   l lunge   t thrash   Enter confirm   ? rules   q quit"
 }
 
 pub fn show(edit play: Play) {
   header(play)
   ui.canvas(height: :fixed(board.height), (edit frame) => board.draw(edit frame, scene(play)))
   news(play)
+  if play.contest.game.is_over() { return }
+
   ui.spacer()
   if play.notice is some(notice) {
     ui.label(notice, style: Style { color: :red, bold: true })
@@ -95,13 +97,15 @@ fn news(play: Play) {
     outcome = report.describe(play.contest.game, :stroke(preview.stroke), preview.game)
     ui.text("Preview: {outcome}", style: Style { color: :cyan })
   } else {
-    for line in play.news { ui.text(line) }
+    // The scores need the room once the game is over.
+    for line in play.news.last_items(if play.contest.game.is_over() { 1 } else { 2 }) {
+      ui.text(line)
+    }
   }
 }
 
 fn prompt(play: Play) -> Str {
-  player = play.contest.to_move() else return "The game is over."
-  if player is :computer { return "The computer is moving…" }
+  if play.contest.to_move() == :computer { return "The computer is moving…" }
   match play.contest.human_side {
     :hunter if play.preview is none => "Choose a stroke, to see what it would do."
     :hunter => "Press the same key again, or Enter, to make this stroke. Esc takes it back."

@@ -1,0 +1,23 @@
+// The whole program's state: the menu, or a match.
+import random
+import ./computer { Level }
+import ./game { Side }
+import ./play { Play }
+
+pub data App {
+  rng: random.Rng,
+  level: Level = :normal,
+
+  // This is none on the menu.
+  play: Play? = none,
+  shows_rules: Bool = false,
+  is_confirming_quit: Bool = false,
+}
+
+pub fn App.new(seed: u64) -> App { App { rng: random.new(seed) } }
+
+pub fn App.start(edit self, side: Side) { @play = Play.new(side, @level, @rng.next()) }
+
+pub fn App.is_mid_match(self) -> Bool {
+  @play is some(current) and current.contest.outcome() is none
+}

@@ -1,0 +1,92 @@
+// Chooses the screen, and handles the keys that lead from one to another.
+import extra/term_ui as ui
+import extra/tui { Style }
+import ./app { App }
+import ./board
+import ./computer { Level }
+import ./contest { Contest, Outcome, Player }
+import ./pages
+import ./play_view
+
+const screen_rows = 24
+
+table verdict(outcome: Outcome) -> Str {
+  :win  => "You win the match!"
+  :loss => "The computer wins the match."
+  :draw => "The match is a draw."
+}
+
+// This runs again after every key or timer, so the state changes only inside a handler.
+pub fn show(edit app: App) {
+  ui.with_size((columns, rows) => {
+    if columns < board.width or rows < screen_rows {
+      ui.text("Make the window at least {board.width} by {screen_rows}. It's {columns} by {rows}.")
+    } else {
+      margins = ((columns - board.width) / 2, (rows - screen_rows) / 2)
+      ui.column(height: :fill, padding: margins, () => screen(edit app))
+    }
+  })
+
+  if ui.is_pressed(:char('q')) {
+    if app.is_mid_match() { app.is_confirming_quit = true } else { ui.quit() }
+  }
+
+  if app.is_confirming_quit { quit_dialog(edit app) }
+}
+
+fn screen(edit app: App) {
+  if ui.is_pressed(:char('?')) { app.shows_rules = not app.shows_rules }
+
+  if app.shows_rules {
+    pages.how_to_play()
+    if ui.is_pressed(:escape) { app.shows_rules = false }
+  } else if edit app.play is some(play) {
+    play_view.show(edit play)
+    if play.contest.can_swap() {
+      scores(play.contest, "The first game is over. Press s to swap sides.")
+      if ui.is_pressed(:char('s')) { play.swap_sides() }
+    } else if play.contest.outcome() is some(outcome) {
+      scores(play.contest, "{verdict(outcome)} Press n for a new one, or q to quit.")
+      if ui.is_pressed(:char('n')) { app.play = none }
+    }
+  } else {
+    menu(edit app)
+  }
+}
+
+fn menu(edit app: App) {
+  pages.menu(app.level)
+  for at, digit in "123".char_list() {
+    if ui.is_pressed(:char(digit)) { app.level = Level.all[at] }
+  }
+
+  if ui.is_pressed(:char('s')) { app.start(:hunter) }
+  if ui.is_pressed(:char('f')) { app.start(:shoal) }
+}
+
+// The keys that leave this aren't used in play, so one that's held down can't skip the result.
+fn scores(contest: Contest, headline: Str) {
+  ui.panel(headline, padding: (1, 0), border_style: Style { color: :yellow, bold: true }, () => {
+    for player in Player.all {
+      name = if player is :human { "Your shoal:" } else { "Computer's shoal:" }
+      result: Text = if contest.shoal_of(player) is some(fish) {
+        "{fish.escaped()} got through, {fish.caught()} caught, {fish.swimming()} still swimming"
+      } else {
+        "swims next"
+      }
+
+      ui.label("{name.pad_end(19)}{result}")
+    }
+  })
+}
+
+fn quit_dialog(edit app: App) {
+  ui.dialog("quit", "Give up this match?", () => {
+    if ui.is_pressed(:char('y'), help: "quit") { ui.quit() }
+    if ui.is_pressed(:char('n'), help: "keep playing") or ui.is_pressed(:escape) {
+      app.is_confirming_quit = false
+    }
+
+    ui.key_help()
+  })
+}
