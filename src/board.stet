@@ -1,6 +1,7 @@
 // Draws the river and everything in it.
 import extra/tui { Color, Frame, Style }
 import ./game { Game }
+import ./glide { Glide }
 import ./hunter { Hunter, Stroke }
 import ./report { letter }
 import ./river { Square, columns, lanes }
@@ -36,6 +37,7 @@ pub data Scene {
   flow_of: Hunter,
   selected: List<FishId> = [],
   shows_danger: Bool = false,
+  glide: Glide? = none,
 }
 
 pub fn draw(edit frame: Frame, scene: Scene) {
@@ -44,7 +46,7 @@ pub fn draw(edit frame: Frame, scene: Scene) {
     for column in 0..columns { draw_water(edit frame, scene, Square { column, lane }) }
   }
 
-  if scene.shows_danger { draw_danger(edit frame, scene) }
+  if scene.shows_danger and scene.glide is none { draw_danger(edit frame, scene) }
   draw_fish(edit frame, scene)
   draw_hunter(edit frame, scene)
 }
@@ -54,6 +56,7 @@ fn corner(square: Square) -> (Int, Int) {
 }
 
 fn Scene.water_color(self, x: Int, y: Int) -> Color {
+  if x >= river_width { return open_water_style.background }
   square = Square { column: x / square_width, lane: (y - 1) / square_height }
   shades: [u8; 2] = if @flow_of.has_in_wake(square) { [31, 32] } else { [17, 18] }
   :numbered(shades[(square.column + square.lane) % 2])
@@ -107,10 +110,28 @@ fn draw_danger(edit frame: Frame, scene: Scene) {
   }
 }
 
+fn Scene.fish_corner(self, id: FishId) -> (Int, Int)? {
+  fish = @game.shoal.fish[id]
+  if @glide is some(motion) and motion.from.shoal.fish[id] is :swimming(from) {
+    start = corner(from)
+    return match fish {
+      :swimming(to) => motion.between(start, corner(to))
+      :escaped => motion.between(start, (river_width, start.1))
+      :caught => start
+    }
+  }
+
+  if fish is :swimming(square) { corner(square) } else { none }
+}
+
+fn Scene.sail_corner(self) -> (Int, Int) {
+  end = corner(@game.hunter.sail)
+  if @glide is some(motion) { motion.between(corner(motion.from.hunter.sail), end) } else { end }
+}
+
 fn draw_fish(edit frame: Frame, scene: Scene) {
-  for id, fish in scene.game.shoal.fish {
-    :swimming(square) = fish else continue
-    (x, y) = corner(square)
+  for id in 0..shoal.size {
+    (x, y) = scene.fish_corner(id) else continue
     picture = "><{letter(id)}>┼┼"
     if scene.selected.has(id) {
       frame.put(x, y, picture, selected_style)
@@ -123,7 +144,7 @@ fn draw_fish(edit frame: Frame, scene: Scene) {
 fn draw_hunter(edit frame: Frame, scene: Scene) {
   facing = scene.game.hunter.facing
   (across, down) = sprite.size(facing)
-  (sail_x, sail_y) = corner(scene.game.hunter.sail)
+  (sail_x, sail_y) = scene.sail_corner()
   for row in 0..down {
     for column in 0..across {
       x = sail_x + (square_width - across) / 2 + column

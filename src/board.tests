@@ -38,3 +38,17 @@ test "just after a turn, the hunter lies across the river and its flanks are saf
   expect text_at(scene, 6, 3) == "       /   ←   "
   expect text_at(scene, 7, each(2, 3, 4)).contains("█")
 }
+
+test "halfway through a lunge, the hunter has gone one square" {
+  start = opening().game.after(:wait)
+  halfway = Scene {
+    game: start.after(:stroke(:lunge)),
+    flow_of: start.hunter,
+    glide: Glide { from: start, frame: 3 },
+  }
+
+  paddled = Scene { game: start.after(:stroke(:paddle)), flow_of: start.hunter }
+  for column in 0..columns {
+    expect text_at(halfway, column, 3) == text_at(paddled, column, 3)
+  }
+}

@@ -3,6 +3,7 @@ import random
 import ./computer { Level }
 import ./contest { Contest }
 import ./game { Game, Move, Refusal, Side }
+import ./glide { Glide }
 import ./hunter { Stroke }
 import ./report
 import ./river { Direction, left_of, right_of }
@@ -18,6 +19,7 @@ pub type Play {
   pub readonly level: Level,
   pub readonly selection: Selection,
   pub readonly preview: Preview? = none,
+  pub readonly glide: Glide? = none,
 
   // The last two moves, in words.
   pub readonly news: List<Text> = [],
@@ -42,6 +44,9 @@ fn Play.make(edit self, move: Move) {
   @contest.play(move)
   @selection.follow(@contest.game.shoal)
   @news = @news.last_items(1) + [report.describe(before, move, @contest.game)]
+
+  // A stroke that was previewed has been seen to move already.
+  if @preview is none { @glide = Glide { from: before } }
   @preview = none
   @notice = none
 }
@@ -101,6 +106,7 @@ pub fn Play.try_stroke(edit self, stroke: Stroke) {
   }
 
   @preview = Preview { stroke, game }
+  @glide = Glide { from: @contest.game }
 }
 
 // Tries the stroke that heads the way that an arrow key points.
@@ -121,8 +127,13 @@ pub fn Play.confirm(edit self) {
 
 pub fn Play.cancel(edit self) {
   @selection = Selection.new()
+  @glide = none
   @preview = none
   @notice = none
+}
+
+pub fn Play.advance_glide(edit self) {
+  if @glide is some(motion) { @glide = motion.next() }
 }
 
 pub fn Play.move_computer(edit self) {

@@ -12,6 +12,7 @@ import ./swim { Swim }
 // The computer pauses, so that the player can see their own move first.
 pub const computer_pause = 450ms
 
+const frame_time = 45ms
 const warning_turns = 5
 
 const arrows: [(Key, Direction, Swim); 4] = [
@@ -52,6 +53,7 @@ pub fn show(edit play: Play) {
   }
 
   if ui.is_pressed(:escape) { play.cancel() }
+  if play.glide is not none and ui.every("glide", frame_time) { play.advance_glide() }
   if play.contest.to_move() == :computer and ui.after("computer", computer_pause) {
     play.move_computer()
   }
@@ -86,7 +88,8 @@ fn scene(play: Play) -> Scene {
   game = play.contest.game
   Scene {
     game: play.preview?.game else game,
-    flow_of: game.hunter,
+    flow_of: (play.glide?.from else game).hunter,
+    glide: play.glide,
     selected: play.selection.ids,
     shows_danger: play.contest.human_side is :shoal,
   }

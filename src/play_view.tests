@@ -1,3 +1,5 @@
+import ./glide
+
 const right = "\x1b[C"
 const up = "\x1b[A"
 
@@ -5,7 +7,8 @@ fn render(edit session: ui.Session, edit play: Play) -> Text {
   session.render((edit provider) => with ui.View = edit provider { show(edit play) }).text()
 }
 
-// Gives the computer time to move before each group of keys.
+// Gives the computer time to move before each group of keys, and the pieces time to arrive after
+// it.
 fn screen_after(side: Side, groups: [Str]) -> Text {
   var play = Play.new(side, :easy, 1), session = ui.Session.new((80, 24))
   var screen = render(edit session, edit play)
@@ -13,7 +16,10 @@ fn screen_after(side: Side, groups: [Str]) -> Text {
     session.advance(computer_pause)
     _ = render(edit session, edit play)
     session.send_keys(keys)
-    screen = render(edit session, edit play)
+    for _ in 0..glide.frames {
+      screen = render(edit session, edit play)
+      session.advance(frame_time)
+    }
   }
 
   screen
@@ -46,4 +52,9 @@ test "the hunter sees a stroke before making it" {
 
 test "a second turn is refused" {
   expect screen_after(:hunter, ["{up}\r", right]).contains("You turn slowly")
+}
+
+test "every frame of a game can be drawn, as fish glide out of the river" {
+  screen = screen_after(:hunter, List.filled(41, "tt"[..]))
+  expect screen.contains("Escaped") and not screen.contains("Escaped 0")
 }
