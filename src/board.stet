@@ -26,7 +26,7 @@ const selected_style = Style {
   reverse: true,
 }
 
-const flow_color: Color = :numbered(117)
+const flow_color: Color = :numbered(159)
 const fish_color: Color = :numbered(231)
 const danger_color: Color = :numbered(203)
 
@@ -58,7 +58,7 @@ fn corner(square: Square) -> (Int, Int) {
 fn Scene.water_color(self, x: Int, y: Int) -> Color {
   if x >= river_width { return open_water_style.background }
   square = Square { column: x / square_width, lane: (y - 1) / square_height }
-  shades: [u8; 2] = if @flow_of.has_in_wake(square) { [31, 32] } else { [17, 18] }
+  shades: [u8; 2] = if @flow_of.has_in_wake(square) { [24, 25] } else { [17, 18] }
   :numbered(shades[(square.column + square.lane) % 2])
 }
 

@@ -23,7 +23,7 @@ const rules: [(Str, Str); 7] = [
   ),
   (
     "Stroke",
-    "Then the hunter paddles one square, lunges two, backs up one, thrashes in place, or turns about its sail, but not twice running.",
+    "Then the hunter paddles one square, lunges two, backs up one, thrashes in place, or turns about its sail. It can't turn twice running.",
   ),
   (
     "Jaw",

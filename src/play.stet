@@ -144,6 +144,7 @@ pub fn Play.move_computer(edit self) {
 }
 
 pub fn Play.swap_sides(edit self) {
+  // allow(slow-guard): it counts twelve fish, once in a match.
   @contest.swap_sides()
   @cancel()
   @news.clear()

@@ -115,7 +115,7 @@ fn prompt(play: Play) -> Str {
     :shoal if play.selection.ids.is_empty() =>
       "Type a fish's letter, or the letters at both ends of a touching line."
     :shoal if play.can_ride() => "You're in the wake! Press r to ride it three squares upstream."
-    :shoal => "Swim with the arrows, or pick other fish. The jaw can reach the ! squares."
+    :shoal => "Swim with the arrows, or pick other fish. The jaw threatens the ! squares."
   }
 }
 
