@@ -36,6 +36,7 @@ pub fn show(edit play: Play) {
   header(play)
   ui.canvas(height: :fixed(board.height), (edit frame) => board.draw(edit frame, scene(play)))
   news(play)
+  if play.glide is not none and ui.every("glide", frame_time) { play.advance_glide() }
   if play.contest.game.is_over() { return }
 
   ui.spacer()
@@ -53,7 +54,6 @@ pub fn show(edit play: Play) {
   }
 
   if ui.is_pressed(:escape) { play.cancel() }
-  if play.glide is not none and ui.every("glide", frame_time) { play.advance_glide() }
   if play.contest.to_move() == :computer and ui.after("computer", computer_pause) {
     play.move_computer()
   }

@@ -58,3 +58,18 @@ test "every frame of a game can be drawn, as fish glide out of the river" {
   screen = screen_after(:hunter, List.filled(41, "tt"[..]))
   expect screen.contains("Escaped") and not screen.contains("Escaped 0")
 }
+
+test "the last move of a game glides to its end" {
+  var play = Play.new(:shoal, :easy, 1), session = ui.Session.new((80, 24))
+  while not play.contest.game.is_over() {
+    play.wait()
+    play.move_computer()
+  }
+
+  for _ in 0..glide.frames {
+    _ = render(edit session, edit play)
+    session.advance(frame_time)
+  }
+
+  expect play.glide is none
+}
