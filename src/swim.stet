@@ -1,5 +1,4 @@
 // How the fish move by themselves: singly or as a touching line.
-import arrays
 import ./hunter { Hunter }
 import ./river { Direction, Distance, Square }
 import ./shoal { Fish, Shoal, size }
@@ -126,5 +125,7 @@ pub fn after_swim(shoal: Shoal, hunter: Hunter, line: Line, swim: Swim) -> Shoal
   claim if succeeds and shoal.is_clear_of(hunter) { result.is_clear_of(hunter) }
 
   if swim_refusal(shoal, hunter, line, swim) is some(refusal) { fail refusal }
-  Shoal { fish: arrays.map(shoal.fish, fish => fate(fish, line, swim)) }
+  var moved = shoal
+  for id, fish in shoal.fish { moved.fish[id] = fate(fish, line, swim) }
+  moved
 }

@@ -1,5 +1,4 @@
 // What a stroke does to the fish.
-import arrays
 import ./hunter { Hunter }
 import ./river { Square }
 import ./shoal { Fish, Shoal, size }
@@ -62,5 +61,7 @@ pub fn wash(shoal: Shoal, before: Hunter, after: Hunter) -> Shoal {
 
   claim if shoal.is_spread_out() { result.is_spread_out() }
 
-  Shoal { fish: arrays.map(shoal.fish, fish => fate(fish, shoal, before, after)) }
+  var moved = shoal
+  for id, fish in shoal.fish { moved.fish[id] = fate(fish, shoal, before, after) }
+  moved
 }
