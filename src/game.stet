@@ -63,11 +63,13 @@ pub fn Game.after(self, move: Move) -> Game {
     }
   }
 
-  // A stroke's displacement is worked out from the position before it.
+  // Fish move only by a swim, or by a stroke's wash, which starts from the position before it.
   claim if succeeds {
     match move {
       :stroke(_) => result.shoal == wash(@shoal, @hunter, result.hunter)
-      :swim(_, _) | :wait => result.hunter == @hunter
+      :swim(line, swim) =>
+        result.hunter == @hunter and result.shoal == after_swim(@shoal, @hunter, line, swim)
+      :wait => result.hunter == @hunter and result.shoal == @shoal
     }
   }
 

@@ -73,3 +73,26 @@ test "the last move of a game glides to its end" {
 
   expect play.glide is none
 }
+
+test "r rides exactly when the screen offers a ride" {
+  var play = Play.new(:shoal, :easy, 1), session = ui.Session.new((80, 24)), rides = 0
+  while not play.contest.game.is_over() {
+    for key in "abcdefghijkl".chars {
+      play.cancel()
+      session.send_keys("{key}")
+      is_offered = render(edit session, edit play).contains("Press r to ride")
+      session.send_keys("r")
+      _ = render(edit session, edit play)
+      expect is_offered == (play.contest.game.to_move is :hunter)
+      if is_offered {
+        rides += 1
+        break
+      }
+    }
+
+    play.wait()
+    if play.contest.to_move() == :computer { play.move_computer() }
+  }
+
+  expect rides > 0
+}
