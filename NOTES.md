@@ -16,3 +16,16 @@ SPEC.md is a short brief. These are the readings that were chosen where it could
 5. Nothing shares a square, and nothing leaves the river except a fish that swims out upstream.
 6. The shoal moves one fish or one touching line, and goes farther than a square only by riding the wake.
 7. The match is fair: both games start alike, the computer plays by my rules, every game ends, and whoever got more fish through wins.
+
+## Other rules
+- The fish start in the two downstream columns, on every lane but the middle one. The hunter starts facing them, with its sail in the eighth column, in a lane that's drawn once for the match and is never along a bank.
+- A game also ends as soon as no fish is swimming.
+- Equal numbers of escapes are a draw, however many fish were caught.
+- A line runs along or across the river, never diagonally. It may be any length, or part of a longer line, and one blocked fish holds up all of it.
+- A ride is always three squares, unless it leaves the river sooner.
+- The water never carries a fish out of the river, even at the upstream end.
+- A refused move says why, and doesn't use up the turn. A move that's made can't be undone.
+- Picked fish stay picked for as long as they're a line. Esc drops them, or a previewed stroke.
+- During the computer's turn, fish can be picked, but keys that would move are ignored.
+- A `!` goes by the jaw's reach alone, so it shows even where another fish would block that stroke.
+- Quitting in the middle of a match asks first. Nothing is saved.
