@@ -39,3 +39,36 @@ test "it says so if there's no terminal" {
   Terminal.attached = false
   expect main() == 1 and Log.lines.any(line => line.contains("can't use the terminal"))
 }
+
+// All that the program draws while the player waits out three turns as the shoal.
+fn drawn_with(arguments: List<Text>) -> List<u8> {
+  Env.arguments = arguments
+  Stdout.out.clear()
+  for at, keys in ["f", " ", " ", " ", "qy"] { Stdin.after(1s * (at + 1), keys) }
+  expect main() == 0
+  Stdout.out
+}
+
+// How many different things it draws in six runs.
+fn variety(arguments: fn(Int) -> List<Text>) -> Int {
+  var seen = Set<List<u8>>()
+  for run in 0..6 { seen.add(drawn_with(arguments(run))) }
+  seen.size
+}
+
+test "a seed repeats the same start, and the same replies to the same moves" {
+  run_as_written()
+  seed: Text = each("0", "3", "18446744073709551615")
+  expect variety(_ => ["--seed", seed]) == 1
+}
+
+test "matches vary with the seed, and without one" {
+  run_as_written()
+  expect variety(run => ["--seed", "{run}"]) > 1
+  expect variety(_ => []) > 1
+}
+
+test "a seed that isn't a whole number is refused" {
+  Env.arguments = ["--seed", each("x", "-1", "18446744073709551616")]
+  expect main() == 2 and Terminal.mode is :normal
+}
