@@ -65,3 +65,16 @@ test "a higher level wins its matches against a lower one" {
 test "between equals, a third to two thirds of the fish get through" {
   expect 20 <= escapes(:normal, :normal) <= 40
 }
+
+test "each level picks the best move that it can see, at its own depth" {
+  (level, shoal_depth, hunter_depth) =
+    each((Level.easy, 1, 1), (Level.normal, 2, 3), (Level.hard, 4, 5))
+  game = after_random_moves(3, 7, each(30, 31, 50, 51, 76, 77))
+  depth = if game.to_move is :shoal { shoal_depth } else { hunter_depth }
+  worths = Map.of(
+    legal_choices(game),
+    choice => (choice.move, worth(choice, depth - 1, -beyond_any_score, beyond_any_score)),
+  )
+  var rng = random.new(1)
+  expect worths.get(choose(game, level, edit rng)) == worths.values().max()
+}

@@ -28,6 +28,8 @@ pub type Play {
   pub readonly notice: Text? = none,
   rng: random.Rng,
 }
+  // The level holds for both games.
+  claim every method { @level == old @level }
 
 pub fn Play.new(side: Side, level: Level, seed: u64) -> Play {
   var rng = random.new(seed)
@@ -138,6 +140,9 @@ pub fn Play.advance_glide(edit self) {
 
 pub fn Play.move_computer(edit self) {
   require @contest.to_move() == :computer
+
+  // The computer chooses in the real position, at the match's level.
+  claim before computer.choose(game, level, _) { game == old @contest.game and level == old @level }
 
   move = computer.choose(@contest.game, @level, edit @rng)
   @make(move) catch _ { panic("the computer only considers legal moves") }

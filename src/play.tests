@@ -60,3 +60,17 @@ test "arrows steer by the screen, and not by the hunter's left and right" {
 
   expect strokes == [:back, :turn_left, :paddle, :turn_right]
 }
+
+test "the computer makes the move that its level chooses" {
+  level = each(Level.all)
+  var play = Play.new(each(Side.all), level, 1)
+  for _ in 0..8 {
+    play.wait()
+    play.try_stroke(:thrash)
+    play.confirm()
+    var rng = copy play.rng
+    expected = play.contest.game.after(computer.choose(play.contest.game, level, edit rng))
+    play.move_computer()
+    expect play.contest.game == expected
+  }
+}

@@ -81,3 +81,11 @@ test "no keys cause a panic, or a tally other than twelve" (seed: u64, choices: 
     }
   }
 }
+
+test "a match is played at the level that was chosen on the menu" {
+  (keys, level) =
+    each(("", Level.normal), ("1", Level.easy), ("32", Level.normal), ("3", Level.hard))
+  var seen = Screen.new()
+  seen.press(keys + each("s", "f"))
+  expect seen.app.play?.level == level
+}
