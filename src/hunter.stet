@@ -1,5 +1,5 @@
 // The spinosaurus: where its body lies, where each stroke takes it, and how it moves the water.
-import ./river { Direction, Square, left_of, right_of }
+import ./river { Direction, Point, Square, left_of, right_of }
 
 pub type Stroke = paddle | lunge | turn_left | turn_right | back | thrash
 
@@ -13,21 +13,45 @@ pub fn fits(sail: Square, facing: Direction) -> Bool {
   sail.step(facing) is not none and sail.step(facing, -1) is not none
 }
 
-pub fn Hunter.jaw(self) -> Square { @sail.step(@facing) else panic("a hunter fits in the river") }
+// The point that's so far ahead of the sail, and so far to its right.
+pub spec fn Hunter.at(self, ahead: Int, right: Int) -> Point {
+  @sail.point().moved(@facing, ahead, right)
+}
+
+// The jaw, the sail and the tail are all in the river.
+pub proof fn body_is_in_river(hunter: Hunter) {
+  claim every ahead in -1..=1 { hunter.at(ahead, 0).is_in_river() }
+}
+
+pub fn Hunter.jaw(self) -> Square {
+  claim result.point() == @at(1, 0)
+
+  @sail.step(@facing) else panic("a hunter fits in the river")
+}
 
 fn Hunter.ahead(self, square: Square) -> Int { @sail.offset_to(square, @facing) }
 fn Hunter.leftward(self, square: Square) -> Int { @sail.offset_to(square, left_of(@facing)) }
 
 pub fn Hunter.covers(self, square: Square) -> Bool {
+  claim result == any ahead in -1..=1 { square.point() == @at(ahead, 0) }
+
   -1 <= @ahead(square) <= 1 and @leftward(square) == 0
 }
 
 pub fn Hunter.is_beside(self, square: Square) -> Bool {
+  claim result == any ahead in -1..=1 {
+    square.point() == @at(ahead, -1) or square.point() == @at(ahead, 1)
+  }
+
   -1 <= @ahead(square) <= 1 and @leftward(square).abs() == 1
 }
 
 // The wake is the block of three squares by three behind the tail.
 pub fn Hunter.has_in_wake(self, square: Square) -> Bool {
+  claim result == any ahead in -4..=-2 {
+    any right in -1..=1 { square.point() == @at(ahead, right) }
+  }
+
   -4 <= @ahead(square) <= -2 and -1 <= @leftward(square) <= 1
 }
 
@@ -35,11 +59,19 @@ pub fn Hunter.has_in_wake(self, square: Square) -> Bool {
 // water is still, or is driven against the edge of the river.
 pub fn Hunter.flow(self, from: Square) -> Square? {
   // Water beside the body goes one square straight out.
-  claim if @is_beside(from) { result == from.step(left_of(@facing), @leftward(from)) }
+  claim every ahead in -1..=1 {
+    every right in [-1, 1] {
+      if from.point() == @at(ahead, right) { @at(ahead, 2 * right).is_found_as(result) }
+    }
+  }
 
   // Water in the wake goes one square forward, and onto the line behind the tail.
-  claim if @has_in_wake(from) {
-    result is some(to) and @ahead(to) == @ahead(from) + 1 and @leftward(to) == 0
+  claim every ahead in -4..=-2 {
+    every right in -1..=1 {
+      if from.point() == @at(ahead, right) {
+        result is some(to) and to.point() == @at(ahead + 1, 0)
+      }
+    }
   }
 
   claim if not @is_beside(from) and not @has_in_wake(from) { result is none }

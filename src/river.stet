@@ -11,6 +11,28 @@ pub data Square { column: Column, lane: Lane }
 
 pub type Direction = upstream | south | downstream | north
 
+// Claims give places as a column and a lane, which may lie outside the river. They use none of the
+// code's geometry, so that a slip there can't change what they say.
+pub spec data Point { column: Int, lane: Int }
+
+pub spec fn Square.point(self) -> Point { Point { column: @column, lane: @lane } }
+pub spec fn Point.is_in_river(self) -> Bool { 0 <= @column < 11 and 0 <= @lane < 7 }
+
+// Where someone who faces that way gets to, by going so far ahead and so far to their right.
+pub spec fn Point.moved(self, facing: Direction, ahead: Int, right: Int) -> Point {
+  match facing {
+    :upstream => Point { column: @column + ahead, lane: @lane + right }
+    :south => Point { column: @column - right, lane: @lane + ahead }
+    :downstream => Point { column: @column - ahead, lane: @lane - right }
+    :north => Point { column: @column + right, lane: @lane - ahead }
+  }
+}
+
+// Whether `found` is the square at this point, or is none because the river has no such square.
+pub spec fn Point.is_found_as(self, found: Square?) -> Bool {
+  if found is some(square) { square.point() == self } else { not @is_in_river() }
+}
+
 // Nothing in the game goes farther than this at once.
 pub type Distance = Int where -3 <= it <= 3
 
@@ -30,6 +52,8 @@ pub fn square_at(column: Int, lane: Int) -> Square? {
 }
 
 pub fn Square.step(self, direction: Direction, distance: Distance = 1) -> Square? {
+  claim @point().moved(direction, distance, 0).is_found_as(result)
+
   match direction {
     :upstream => square_at(@column + distance, @lane)
     :downstream => square_at(@column - distance, @lane)
