@@ -41,6 +41,14 @@ spec fn Game.moves_left(self) -> Int {
   2 * @turns_left - if @to_move is :hunter { 1 } else { 0 }
 }
 
+// A stroke is allowed unless it's a second turn running, runs aground, or leaves a fish under the
+// body once the water has moved.
+spec fn Game.allows_stroke(self, stroke: Stroke) -> Bool {
+  moved = @hunter.after(stroke) else return false
+  not (@hunter.has_just_turned and moved.facing != @hunter.facing)
+    and wash(@shoal, @hunter, moved).is_clear_of(moved)
+}
+
 // This is the only way that a game changes, for the player and the computer alike.
 pub fn Game.after(self, move: Move) -> Game {
   // The sides alternate, and every move brings the night closer.
@@ -51,6 +59,13 @@ pub fn Game.after(self, move: Move) -> Game {
   claim if not @is_over() and move.side() == @to_move and move is :wait | :stroke(:thrash) {
     succeeds
   }
+
+  // A stroke is refused only for breaking a rule, and takes the hunter where it should.
+  claim if not @is_over() and @to_move is :hunter and move is :stroke(stroke) {
+    succeeds == @allows_stroke(stroke)
+  }
+
+  claim if succeeds and move is :stroke(stroke) { @hunter.after(stroke) == result.hunter }
 
   // A fish is caught when the jaw lands on it, and in no other way. One that is caught or has
   // escaped stays so.
@@ -89,4 +104,15 @@ fn Game.after_stroke(self, stroke: Stroke) -> Game {
   shoal = wash(@shoal, @hunter, hunter)
   if not shoal.is_clear_of(hunter) { fail Refusal.fish_in_the_way }
   Game { shoal, hunter, to_move: :shoal, turns_left: @turns_left - 1 }
+}
+
+// Whatever the shoal does in between, the hunter faces a new way after at most one of two strokes.
+pub proof fn never_turns_twice_running(start: Game, first: Move, between: Move, second: Move) {
+  claim {
+    middle = start.after(first)
+    end = middle.after(between).after(second)
+    middle.hunter.facing == start.hunter.facing or end.hunter.facing == middle.hunter.facing
+  } catch _ {
+    true
+  }
 }

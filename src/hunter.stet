@@ -90,8 +90,28 @@ pub fn Hunter.is_too_slow_for(self, stroke: Stroke) -> Bool {
   stroke.is_turn() and @has_just_turned
 }
 
+// Where a stroke takes a part of the body, which is 1 for the jaw, 0 for the sail or -1 for the
+// tail.
+pub spec fn Hunter.landing(self, stroke: Stroke, part: Int) -> Point {
+  match stroke {
+    :paddle => @at(part + 1, 0)
+    :lunge => @at(part + 2, 0)
+    :back => @at(part - 1, 0)
+    :turn_left => @at(0, -part)
+    :turn_right => @at(0, part)
+    :thrash => @at(part, 0)
+  }
+}
+
 // Returns none if the stroke would take any of the body out of the river.
 pub fn Hunter.after(self, stroke: Stroke) -> Hunter? {
+  claim (result is not none) == every part in -1..=1 { @landing(stroke, part).is_in_river() }
+  claim if result is some(moved) {
+    every part in -1..=1 { moved.at(part, 0) == @landing(stroke, part) }
+  }
+
+  claim if result is some(moved) { moved.has_just_turned == (moved.facing != @facing) }
+
   (sail, facing) = match stroke {
     :paddle => (try @sail.step(@facing), @facing)
     :lunge => (try @sail.step(@facing, 2), @facing)

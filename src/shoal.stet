@@ -32,6 +32,12 @@ pub proof fn fish_total_twelve(shoal: Shoal) {
 pub fn Shoal.has_fish_at(self, square: Square) -> Bool { @fish.has(:swimming(square)) }
 
 pub fn Shoal.is_clear_of(self, hunter: Hunter) -> Bool {
+  claim result == every fish in @fish {
+    every part in -1..=1 {
+      not (fish is :swimming(square) and square.point() == hunter.at(part, 0))
+    }
+  }
+
   @fish.all(fish => not (fish is :swimming(square) and hunter.covers(square)))
 }
 
