@@ -2,7 +2,7 @@
 import ./hunter { Hunter, Stroke }
 import ./river { Square }
 import ./shoal { Shoal, size }
-import ./swim { Line, Swim, after_swim }
+import ./swim { Line, Swim, after_swim, may_swim }
 import ./wash { wash }
 
 // A turn is a move by the shoal, and then a stroke.
@@ -58,6 +58,11 @@ pub fn Game.after(self, move: Move) -> Game {
   // Nobody is ever left without a move.
   claim if not @is_over() and move.side() == @to_move and move is :wait | :stroke(:thrash) {
     succeeds
+  }
+
+  // A swim is refused only for breaking a rule.
+  claim if not @is_over() and @to_move is :shoal and move is :swim(line, swim) {
+    succeeds == may_swim(@shoal, @hunter, line, swim)
   }
 
   // A stroke is refused only for breaking a rule, and takes the hunter where it should.

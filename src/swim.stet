@@ -14,20 +14,34 @@ pub table Swim | direction: Direction | distance: Distance {
   ride         | :upstream            | 3
 }
 
+// A ride is three squares upstream. Any other swim is one square, the way that its name says.
+claim every swim: Swim {
+  match swim {
+    :ride => swim.direction is :upstream and swim.distance == 3
+    :upstream => swim.direction is :upstream and swim.distance == 1
+    :north => swim.direction is :north and swim.distance == 1
+    :south => swim.direction is :south and swim.distance == 1
+    :downstream => swim.direction is :downstream and swim.distance == 1
+  }
+}
+
 pub type SwimRefusal = not_a_line | no_wake | out_of_river | blocked
 
 pub fn Line.has(self, square: Square) -> Bool {
   @first.column <= square.column <= @last.column and @first.lane <= square.lane <= @last.lane
 }
 
+spec fn Line.is_straight(self) -> Bool {
+  (@first.column == @last.column and @first.lane <= @last.lane)
+    or (@first.lane == @last.lane and @first.column <= @last.column)
+}
+
 // Whether it's straight, with a fish on every square.
 pub fn Line.is_touching(self, shoal: Shoal) -> Bool {
-  claim if result { @first.column == @last.column or @first.lane == @last.lane }
-  claim if result {
-    every square: Square {
+  claim result
+    == (@is_straight() and every square: Square {
       if @has(square) { shoal.fish.has(:swimming(square)) }
-    }
-  }
+    })
 
   if not @has(@first) { return false }
   if @first.column == @last.column {
@@ -49,15 +63,34 @@ fn Line.touches_wake(self, shoal: Shoal, hunter: Hunter) -> Bool {
   shoal.fish.any(fish => fish is :swimming(at) and @has(at) and hunter.has_in_wake(at))
 }
 
-// The fish on `from` would end on a free square, or leave the river upstream.
-spec fn can_land(shoal: Shoal, hunter: Hunter, line: Line, swim: Swim, from: Square) -> Bool {
-  to = from.step(swim.direction, swim.distance) else return swim.direction is :upstream
-  not hunter.covers(to) and (line.has(to) or not shoal.fish.has(:swimming(to)))
+// Every square that the fish on `from` passes or ends on is free, unless it has left the river
+// upstream by then.
+spec fn has_clear_path(shoal: Shoal, hunter: Hunter, line: Line, swim: Swim, from: Square) -> Bool {
+  every distance in 1..=swim.distance {
+    if from.step(swim.direction, distance) is some(to) {
+      not hunter.covers(to) and (line.has(to) or not shoal.fish.has(:swimming(to)))
+    } else {
+      swim.direction is :upstream
+    }
+  }
+}
+
+// A touching line may swim if all its fish have a clear path, and ride if one is also in the wake.
+pub spec fn may_swim(shoal: Shoal, hunter: Hunter, line: Line, swim: Swim) -> Bool {
+  line.is_touching(shoal)
+    and (swim is not :ride or any fish in shoal.fish {
+      fish is :swimming(at) and line.has(at) and hunter.has_in_wake(at)
+    })
+    and every fish in shoal.fish {
+      if fish is :swimming(from) and line.has(from) {
+        has_clear_path(shoal, hunter, line, swim, from)
+      }
+    }
 }
 
 // What stops the line's fish on `from`, if anything does. Its own line moves out of its way.
 fn obstacle(shoal: Shoal, hunter: Hunter, line: Line, swim: Swim, from: Square) -> SwimRefusal? {
-  claim if result is none { can_land(shoal, hunter, line, swim, from) }
+  claim (result is none) == has_clear_path(shoal, hunter, line, swim, from)
 
   for distance in 1..swim.distance + 1 {
     if from.step(swim.direction, distance) is some(to) {
@@ -71,11 +104,7 @@ fn obstacle(shoal: Shoal, hunter: Hunter, line: Line, swim: Swim, from: Square) 
 }
 
 pub fn swim_refusal(shoal: Shoal, hunter: Hunter, line: Line, swim: Swim) -> SwimRefusal? {
-  claim if result is none {
-    every fish in shoal.fish {
-      if fish is :swimming(from) and line.has(from) { can_land(shoal, hunter, line, swim, from) }
-    }
-  }
+  claim (result is none) == may_swim(shoal, hunter, line, swim)
 
   if not line.is_touching(shoal) { return :not_a_line }
   if swim is :ride and not line.touches_wake(shoal, hunter) { return :no_wake }
@@ -97,7 +126,7 @@ fn fate(fish: Fish, line: Line, swim: Swim) -> Fish {
 }
 
 pub fn after_swim(shoal: Shoal, hunter: Hunter, line: Line, swim: Swim) -> Shoal {
-  claim if succeeds { line.is_touching(shoal) }
+  claim succeeds == may_swim(shoal, hunter, line, swim)
 
   // Only the line's fish move, all alike. None is caught, and the only way out is upstream.
   claim if succeeds {
@@ -118,6 +147,20 @@ pub fn after_swim(shoal: Shoal, hunter: Hunter, line: Line, swim: Swim) -> Shoal
   claim if succeeds and swim.distance != 1 {
     any fish in shoal.fish {
       fish is :swimming(at) and line.has(at) and hunter.has_in_wake(at)
+    }
+  }
+
+  // A ride never jumps the hunter, or a fish that stays behind.
+  claim if succeeds and swim is :ride {
+    every rider in shoal.fish {
+      every square: Square {
+        if rider is :swimming(from)
+            and line.has(from)
+            and square.lane == from.lane
+            and from.column < square.column <= from.column + 3 {
+          not hunter.covers(square) and (line.has(square) or not shoal.fish.has(:swimming(square)))
+        }
+      }
     }
   }
 
