@@ -13,9 +13,28 @@ pub type Contest {
   // How the first game ended, once the second has begun.
   first_result: Shoal? = none,
 }
+  // Only the swap changes the sides or the first game's result, and nothing changes the lane.
+  claim every method except [swap_sides] { @is_same_round_as(old self) }
+  claim every method { @lane == old @lane }
+
+// The two differ at most in how the current game stands.
+pub spec fn Contest.is_same_round_as(self, other: Contest) -> Bool {
+  @lane == other.lane and @human_side == other.human_side and @first_result == other.first_result
+}
+
+// The first game ended as `first` has it, and the second is about to begin from the same start.
+pub spec fn Contest.is_rematch_of(self, first: Contest) -> Bool {
+  first.first_result is none
+    and first.game.is_over()
+    and @first_result == first.game.shoal
+    and @human_side != first.human_side
+    and @lane == first.lane
+    and @game == Game.new(first.lane)
+}
 
 pub fn Contest.new(human_side: Side, lane: StartingLane) -> Contest {
-  claim result.game == Game.new(result.lane)
+  claim result.lane == lane and result.game == Game.new(lane)
+  claim result.human_side == human_side and result.first_result is none
 
   Contest { lane, human_side, game: Game.new(lane) }
 }
@@ -30,17 +49,30 @@ fn Contest.player_of(self, side: Side) -> Player {
 
 // Returns none once the game is over.
 pub fn Contest.to_move(self) -> Player? {
+  claim (result is none) == @game.is_over()
+  claim if result is some(player) { (player is :human) == (@game.to_move == @human_side) }
+
   if @game.is_over() { none } else { @player_of(@game.to_move) }
 }
 
-pub fn Contest.play(edit self, move: Move) { @game = @game.after(move) }
+pub fn Contest.play(edit self, move: Move) {
+  // The game's rules alone decide, whoever is moving.
+  claim succeeds == (old @game).allows(move)
+  claim if succeeds { @game == (old @game).after(move) } else { self == old self }
 
-pub fn Contest.can_swap(self) -> Bool { @game.is_over() and @first_result is none }
+  @game = @game.after(move)
+}
+
+pub fn Contest.can_swap(self) -> Bool {
+  claim result == (@game_number() == 1 and @game.is_over())
+
+  @game.is_over() and @first_result is none
+}
 
 pub fn Contest.swap_sides(edit self) {
   require @can_swap()
 
-  claim @game == Game.new(old @lane) and @human_side != old @human_side
+  claim @is_rematch_of(old self) and @game_number() == 2
 
   // The first game's fish stay credited to whoever led them.
   claim @shoal_of(old @player_of(:shoal)) == old @game.shoal
@@ -52,6 +84,9 @@ pub fn Contest.swap_sides(edit self) {
 
 // Returns none if that player hasn't led the shoal yet.
 pub fn Contest.shoal_of(self, player: Player) -> Shoal? {
+  claim result
+    == if (player is :human) == (@human_side is :shoal) { some(@game.shoal) } else { @first_result }
+
   if player == @player_of(:shoal) { @game.shoal } else { @first_result }
 }
 

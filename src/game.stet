@@ -25,6 +25,15 @@ pub type Game {
   claim @shoal.is_spread_out() and @shoal.is_clear_of(@hunter)
 
 pub fn Game.new(lane: StartingLane) -> Game {
+  claim result.to_move is :shoal and result.turns_left == 40
+  claim result.hunter
+    == Hunter { sail: Square { column: 7, lane }, facing: :downstream, has_just_turned: false }
+
+  // No two fish share a square, so they fill these twelve.
+  claim every fish in result.shoal.fish {
+    fish is :swimming(at) and at.column <= 1 and at.lane != 3
+  }
+
   Game {
     shoal: Shoal.new(),
     hunter: Hunter { sail: Square { column: 7, lane }, facing: :downstream },
@@ -35,7 +44,11 @@ pub fn Move.side(self) -> Side {
   if self is :stroke(_) { :hunter } else { :shoal }
 }
 
-pub fn Game.is_over(self) -> Bool { @turns_left == 0 or @shoal.swimming() == 0 }
+pub fn Game.is_over(self) -> Bool {
+  claim result == (@turns_left == 0 or every fish in @shoal.fish { fish is :caught | :escaped })
+
+  @turns_left == 0 or @shoal.swimming() == 0
+}
 
 spec fn Game.moves_left(self) -> Int {
   2 * @turns_left - if @to_move is :hunter { 1 } else { 0 }
@@ -49,27 +62,32 @@ spec fn Game.allows_stroke(self, stroke: Stroke) -> Bool {
     and wash(@shoal, @hunter, moved).is_clear_of(moved)
 }
 
+pub spec fn Game.allows(self, move: Move) -> Bool {
+  not @is_over() and match move {
+    :wait => @to_move is :shoal
+    :swim(line, swim) => @to_move is :shoal and may_swim(@shoal, @hunter, line, swim)
+    :stroke(stroke) => @to_move is :hunter and @allows_stroke(stroke)
+  }
+}
+
 // This is the only way that a game changes, for the player and the computer alike.
 pub fn Game.after(self, move: Move) -> Game {
   // The sides alternate, and every move brings the night closer.
   claim if succeeds { move.side() == @to_move and result.to_move != @to_move }
   claim if succeeds { 0 <= result.moves_left() == @moves_left() - 1 }
 
+  // A game that's over stays as it ended.
+  claim if @is_over() { fails }
+
   // Nobody is ever left without a move.
   claim if not @is_over() and move.side() == @to_move and move is :wait | :stroke(:thrash) {
     succeeds
   }
 
-  // A swim is refused only for breaking a rule.
-  claim if not @is_over() and @to_move is :shoal and move is :swim(line, swim) {
-    succeeds == may_swim(@shoal, @hunter, line, swim)
-  }
+  // A move is refused only for breaking a rule.
+  claim succeeds == @allows(move)
 
-  // A stroke is refused only for breaking a rule, and takes the hunter where it should.
-  claim if not @is_over() and @to_move is :hunter and move is :stroke(stroke) {
-    succeeds == @allows_stroke(stroke)
-  }
-
+  // A stroke takes the hunter where it should.
   claim if succeeds and move is :stroke(stroke) { @hunter.after(stroke) == result.hunter }
 
   // A fish is caught when the jaw lands on it, and in no other way. One that is caught or has

@@ -29,6 +29,12 @@ pub proof fn fish_total_twelve(shoal: Shoal) {
   claim shoal.caught() + shoal.escaped() + shoal.swimming() == 12
 }
 
+// Each tally counts its own kind of fish, so a match is decided by escapes and nothing else.
+pub proof fn tallies_are_right(shoal: Shoal) {
+  claim shoal.escaped() == shoal.fish.count(fish => fish == :escaped)
+  claim shoal.caught() == shoal.fish.count(fish => fish == :caught)
+}
+
 pub fn Shoal.has_fish_at(self, square: Square) -> Bool { @fish.has(:swimming(square)) }
 
 pub fn Shoal.is_clear_of(self, hunter: Hunter) -> Bool {
