@@ -31,7 +31,30 @@ pub type Play {
   // The level holds for both games.
   claim every method { @level == old @level }
 
+  // Nothing but the swap restarts a game, and nobody gets two moves, or one that isn't allowed.
+  claim every method except [swap_sides] {
+    @contest.is_same_round_as(old @contest) and is_at_most_a_move(old @contest.game, @contest.game)
+  }
+
+  // The player can't move for the computer.
+  claim every method except [make, move_computer, swap_sides] {
+    if old @contest.to_move() != :human { @contest == old @contest }
+  }
+
+  // A preview is never stale: it's what the player's stroke would do now.
+  claim if @preview is some(shown) {
+    @contest.human_side is :hunter
+      and @contest.game.allows(:stroke(shown.stroke))
+      and shown.game == @contest.game.after(:stroke(shown.stroke))
+  }
+
+spec fn is_at_most_a_move(before: Game, after: Game) -> Bool {
+  after == before or any move: Move { before.allows(move) and after == before.after(move) }
+}
+
 pub fn Play.new(side: Side, level: Level, seed: u64) -> Play {
+  claim any lane in 1..=5 { result.contest == Contest.new(side, lane) }
+
   var rng = random.new(seed)
   contest = Contest.new(side, 1 + rng.below(5))
   Play { contest, level, selection: Selection.new(), rng }
@@ -123,6 +146,9 @@ pub fn Play.steer(edit self, direction: Direction) {
 }
 
 pub fn Play.confirm(edit self) {
+  claim never panics
+  claim @contest.game == ((old @preview)?.game else old @contest.game)
+
   stroke = @preview?.stroke else return
   @make(:stroke(stroke)) catch _ { panic("only legal strokes are previewed") }
 }
@@ -143,12 +169,15 @@ pub fn Play.move_computer(edit self) {
 
   // The computer chooses in the real position, at the match's level.
   claim before computer.choose(game, level, _) { game == old @contest.game and level == old @level }
+  claim @contest.game != old @contest.game
 
   move = computer.choose(@contest.game, @level, edit @rng)
   @make(move) catch _ { panic("the computer only considers legal moves") }
 }
 
 pub fn Play.swap_sides(edit self) {
+  claim @contest.is_rematch_of(old @contest)
+
   // allow(slow-guard): it counts twelve fish, once in a match.
   @contest.swap_sides()
   @cancel()
