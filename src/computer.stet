@@ -44,6 +44,8 @@ fn lines(shoal: Shoal) -> List<Line> {
 }
 
 fn legal_choices(game: Game) -> List<Choice> {
+  claim every choice in result { game.allows(choice.move) }
+
   moves = match game.to_move {
     :hunter => Stroke.all.map(stroke => Move.stroke(stroke))
     :shoal =>
@@ -104,6 +106,8 @@ fn worth(choice: Choice, depth: Int, floor: Int, ceiling: Int) -> Int {
 // `rng` decides between moves that are equally good.
 pub fn choose(game: Game, level: Level, edit rng: random.Rng) -> Move {
   require not game.is_over()
+
+  claim game.allows(result)
 
   depth = if game.to_move is :shoal { level.shoal_depth } else { level.hunter_depth }
   var choices = legal_choices(game)

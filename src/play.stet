@@ -48,8 +48,12 @@ pub type Play {
       and shown.game == @contest.game.after(:stroke(shown.stroke))
   }
 
+spec fn is_reached_by(move: Move, before: Game, after: Game) -> Bool {
+  (after == before.after(move)) catch _ { false }
+}
+
 spec fn is_at_most_a_move(before: Game, after: Game) -> Bool {
-  after == before or any move: Move { before.allows(move) and after == before.after(move) }
+  after == before or any move: Move { is_reached_by(move, before, after) }
 }
 
 pub fn Play.new(side: Side, level: Level, seed: u64) -> Play {
@@ -61,6 +65,11 @@ pub fn Play.new(side: Side, level: Level, seed: u64) -> Play {
 }
 
 fn Play.is_turn_as(self, side: Side) -> Bool {
+  claim result
+    == (not @contest.game.is_over()
+      and @contest.game.to_move == side
+      and @contest.human_side == side)
+
   @contest.to_move() == :human and @contest.human_side == side
 }
 
@@ -87,7 +96,20 @@ pub fn Play.pick(edit self, id: FishId) {
   }
 }
 
+// If the move was allowed, it has been made. If not, the turn isn't used up, and a notice says why.
+spec fn Play.has_tried(self, move: Move, before: Game) -> Bool {
+  if before.allows(move) {
+    is_reached_by(move, before, @contest.game) and @notice is none
+  } else {
+    @contest.game == before and @notice is not none
+  }
+}
+
 pub fn Play.swim(edit self, swim: Swim) {
+  claim if old @is_turn_as(:shoal) and old @selection.line(@contest.game.shoal) is some(line) {
+    @has_tried(:swim(line, swim), old @contest.game)
+  }
+
   if not @is_turn_as(:shoal) { return }
   line = @selection.line(@contest.game.shoal) else {
     @notice = "Pick a fish first, by its letter."
@@ -111,6 +133,8 @@ pub fn Play.can_ride(self) -> Bool {
 }
 
 pub fn Play.wait(edit self) {
+  claim if old @is_turn_as(:shoal) { @has_tried(:wait, old @contest.game) }
+
   if not @is_turn_as(:shoal) { return }
   @make(:wait) catch _ { panic("the shoal can always wait") }
   @selection.close()
@@ -118,6 +142,18 @@ pub fn Play.wait(edit self) {
 
 // Previews a stroke, or makes it if it's already being previewed.
 pub fn Play.try_stroke(edit self, stroke: Stroke) {
+  // The first press never moves. It shows the stroke, or says why that's refused.
+  claim if old @is_turn_as(:hunter) and (old @preview)?.stroke != stroke {
+    @contest == old @contest
+      and if @contest.game.allows(:stroke(stroke)) {
+        @preview?.stroke == stroke
+      } else {
+        @preview is none and @notice is not none
+      }
+  }
+
+  claim if (old @preview)?.stroke == stroke { @has_tried(:stroke(stroke), old @contest.game) }
+
   if not @is_turn_as(:hunter) { return }
   if @preview?.stroke == stroke { return @confirm() }
   @cancel()
@@ -148,6 +184,7 @@ pub fn Play.steer(edit self, direction: Direction) {
 pub fn Play.confirm(edit self) {
   claim never panics
   claim @contest.game == ((old @preview)?.game else old @contest.game)
+  claim if old @preview is not none { @notice is none }
 
   stroke = @preview?.stroke else return
   @make(:stroke(stroke)) catch _ { panic("only legal strokes are previewed") }
