@@ -1,4 +1,10 @@
+import random
+import ./computer
+import ./game { Game, Move, Side }
+import ./glide
 import ./play_view { computer_pause }
+import ./river { Direction, Square }
+import ./shoal { Shoal }
 
 type Screen { app: App, session: ui.Session, text: Text = "" }
 
@@ -88,4 +94,119 @@ test "a match is played at the level that was chosen on the menu" {
   var seen = Screen.new()
   seen.press(keys + each("s", "f"))
   expect seen.app.play?.level == level
+}
+
+// The arrow keys, clockwise around the screen.
+const arrows: [(Direction, Str); 4] = [
+  (:upstream, "\x1b[C"),
+  (:south, "\x1b[B"),
+  (:downstream, "\x1b[D"),
+  (:north, "\x1b[A"),
+]
+
+fn arrow(direction: Direction, quarter_turns: Int = 0) -> Str {
+  at = arrows.find_where(key => key.0 == direction) else panic("every direction has a key")
+  arrows[(at + quarter_turns) % 4].1
+}
+
+fn letter_at(game: Game, square: Square) -> Char {
+  id = game.shoal.fish.find(:swimming(square)) else panic("there's no fish there")
+  "ABCDEFGHIJKL".char_list()[id]
+}
+
+// What README.md says to type for this move.
+fn keys_for(game: Game, move: Move) -> Text {
+  facing = game.hunter.facing
+  match move {
+    :wait => " "
+    :swim(line, swim) => {
+      key = if swim is :ride { "r" } else { arrow(swim.direction) }
+      "{letter_at(game, line.first)}{letter_at(game, line.last)}{key}"
+    }
+    :stroke(:paddle) => "{arrow(facing)}\r"
+    :stroke(:turn_right) => "{arrow(facing, 1)}\r"
+    :stroke(:back) => "{arrow(facing, 2)}\r"
+    :stroke(:turn_left) => "{arrow(facing, 3)}\r"
+    :stroke(:lunge) => "ll"
+    :stroke(:thrash) => "tt"
+  }
+}
+
+fn Screen.contest(self) -> Contest { @app.play?.contest else panic("it's on the menu") }
+
+// Lets the computer move if it's going to, and the pieces arrive.
+fn Screen.settle(edit self) {
+  for _ in 0..glide.frames { @press("") }
+}
+
+// The tallies are right, each fish is drawn on its own square, and no other fish is drawn.
+fn Screen.expect_to_show(self, game: Game) {
+  fish = game.shoal
+  expect @text.contains(
+    "Swimming {fish.swimming()}   Escaped {fish.escaped()}   Caught {fish.caught()}"
+  )
+  expect @text.lines()[0].contains(" {game.turns_left} turn")
+  expect @text.count("┼┼") == fish.swimming()
+  for each_fish in fish.fish {
+    :swimming(at) = each_fish else continue
+    expect @text.lines()[3 + 2 * at.lane].char_list()[7 * at.column + 2] == letter_at(game, at)
+  }
+}
+
+// Types the moves that a player of this level would choose, and returns how the fish ended.
+fn Screen.finish_game(edit self, skill: Level) -> Shoal {
+  var rng = random.new(1)
+  @settle()
+  while not @contest().game.is_over() {
+    game = @contest().game
+    move = computer.choose(game, skill, edit rng)
+    @session.send_keys(keys_for(game, move))
+    @render()
+    expect @contest().game == game.after(move)
+    @settle()
+    @expect_to_show(@contest().game)
+  }
+
+  @contest().game.shoal
+}
+
+fn tally(fish: Shoal) -> Text {
+  "{fish.escaped()} got through, {fish.caught()} caught, {fish.swimming()} still swimming"
+}
+
+// Plays both games, and returns how many more fish the player got through than the computer.
+fn Screen.finish_match(edit self, skill: Level) -> Int {
+  @settle()
+  start = @contest()
+  first = @finish_game(skill)
+  @press("s")
+  leader = if start.human_side is :shoal { "You" } else { "The computer" }
+  expect @text.contains("{leader} got {first.escaped()} through")
+  expect @contest().game.hunter == start.game.hunter
+  second = @finish_game(skill)
+
+  (mine, theirs) = if start.human_side is :shoal { (first, second) } else { (second, first) }
+  expect @text.contains("Your shoal:        {tally(mine)}")
+  expect @text.contains("Computer's shoal:  {tally(theirs)}")
+  mine.escaped() - theirs.escaped()
+}
+
+test "in a whole match from the keyboard, the screen shows the real position and the real winner" {
+  set_time_limit(120s)
+
+  // These pairings end in each of the three ways. If the computer is retuned, find three that do.
+  (menu_keys, skill, lead, headline) = each(
+    ("1s", Level.hard, 1, "You win the match!"),
+    ("2f", Level.normal, -1, "The computer wins the match."),
+    ("1f", Level.easy, 0, "The match is a draw."),
+  )
+
+  var seen = Screen.new()
+  seen.press(menu_keys)
+  expect seen.finish_match(skill).sign() == lead
+  expect seen.text.contains(headline)
+
+  // There's nothing left to give up.
+  seen.press("q")
+  expect seen.session.has_quit()
 }
