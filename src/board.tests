@@ -1,3 +1,7 @@
+import random
+import ./computer
+import ./game { StartingLane }
+
 fn opening() -> Scene {
   game = Game.new(3)
   Scene { game, flow_of: game.hunter, shows_danger: true }
@@ -50,5 +54,31 @@ test "halfway through a lunge, the hunter has gone one square" {
   paddled = Scene { game: start.after(:stroke(:paddle)), flow_of: start.hunter }
   for column in 0..columns {
     expect text_at(halfway, column, 3) == text_at(paddled, column, 3)
+  }
+}
+
+test "all through a game, the marks go by the jaw's reach alone" (lane: StartingLane, seed: u32) {
+  set_time_limit(120s)
+  var game = Game.new(lane), rng = random.new(seed)
+  while not game.is_over() {
+    game = game.after(computer.choose(game, :easy, edit rng))
+    if game.is_over() or game.to_move is :shoal { continue }
+
+    var reach = Set<Square>(), frame = Frame.new((width, height))
+    for stroke in Stroke.all {
+      moved = game.hunter.after(stroke) else continue
+      is_second_turn = game.hunter.has_just_turned and moved.facing != game.hunter.facing
+      if not is_second_turn and stroke is not :thrash | :back { reach.add(moved.jaw()) }
+    }
+
+    draw(edit frame, Scene { game, flow_of: game.hunter, shows_danger: true })
+    var marked = Set<Square>()
+    for row, line in frame.text().lines() {
+      for at, char in line.char_list() {
+        if char == '!' { marked.add(Square { column: at / 7, lane: (row - 1) / 2 }) }
+      }
+    }
+
+    expect marked == reach
   }
 }

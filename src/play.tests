@@ -74,3 +74,48 @@ test "the computer makes the move that its level chooses" {
     expect play.contest.game == expected
   }
 }
+
+test "during the computer's turn, fish can be picked but not moved" {
+  var play = Play.new(:shoal, :easy, 1)
+  play.wait()
+  waiting = play.contest
+  play.pick(0)
+  play.swim(:upstream)
+  expect play.contest == waiting and play.selection.ids == [0]
+
+  // The line's first end is still there after the stroke.
+  play.move_computer()
+  play.pick(2)
+  expect play.selection.ids == [0, 1, 2]
+}
+
+test "after a move, the next letter starts a new pick" {
+  var play = Play.new(:shoal, :easy, 1)
+  play.pick(6)
+  if each(true, false) { play.wait() } else { play.swim(:north) }
+  play.pick(7)
+  expect play.selection.ids == [7]
+}
+
+test "a fish that has left the river is dropped, and can't be picked again" {
+  var play = Play.new(:shoal, :easy, 1)
+  while not play.contest.game.is_over() {
+    for id, fish in copy play.contest.game.shoal.fish {
+      if fish is :swimming(_) { continue }
+      expect not play.selection.ids.has(id)
+      play.pick(id)
+      expect play.notice == "Fish {report.letter(id)} has left the river."
+    }
+
+    if play.selection.ids.is_empty()
+        and play.contest.game.shoal.fish.find_where(fish => fish is :swimming(_)) is some(id) {
+      play.pick(id)
+    }
+
+    play.swim(:upstream)
+    play.wait()
+    if play.contest.to_move() == :computer { play.move_computer() }
+  }
+
+  expect play.contest.game.shoal.escaped() > 0
+}

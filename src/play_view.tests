@@ -96,3 +96,12 @@ test "r rides exactly when the screen offers a ride" {
 
   expect rides > 0
 }
+
+test "Esc drops the picked fish" {
+  expect screen_after(:shoal, ["ac", "\x1b", right]).contains("Pick a fish first")
+}
+
+test "only the shoal is shown where the jaw threatens" {
+  expect screen_after(:shoal, [""]).contains(" !   ! ")
+  expect not screen_after(:hunter, [""]).contains(" !   ! ")
+}

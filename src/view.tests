@@ -210,3 +210,63 @@ test "in a whole match from the keyboard, the screen shows the real position and
   seen.press("q")
   expect seen.session.has_quit()
 }
+
+test "q on the menu quits at once, but between the games it asks" {
+  var seen = Screen.new()
+  seen.press("q")
+  expect seen.session.has_quit()
+
+  seen = Screen.new()
+  seen.press("1f")
+  seen.press_until(" ", "Press s to swap sides.")
+  seen.press("q")
+  expect seen.text.contains("Give up this match?") and not seen.session.has_quit()
+}
+
+test "keys don't reach the game from behind the question or the rules" {
+  var seen = Screen.new()
+  seen.press(each("s", "f"))
+  seen.settle()
+  before = seen.text
+  seen.press(each("q", "?"))
+  seen.press("tta{arrow(:upstream)} ")
+  seen.press("\x1b")
+  expect seen.text == before
+}
+
+test "the keys of play can't skip a game's result" {
+  var seen = Screen.new()
+  seen.press("1f")
+  seen.press_until(" ", "Press s to swap sides.")
+  ended = seen.contest()
+  seen.press("abcdefghijklrtn \r{arrow(each(Direction.all))}")
+  expect seen.contest() == ended
+}
+
+// The river, with everything blanked but the fish and the hunter.
+fn Screen.pieces(self) -> Text {
+  var picture = ""
+  for char in @text.lines()[3..17].join("\n").chars {
+    picture.push_char(if char is 'A'..='L' | '▀' | '▄' | '█' | '\n' { char } else { ' ' })
+  }
+
+  picture.lines().map(line => line.trim_end()).join("\n")
+}
+
+test "a preview draws the position after the stroke, and Esc takes it back" {
+  var seen = Screen.new()
+  seen.press("1s")
+  seen.settle()
+  before = seen.pieces()
+  seen.press("l")
+  seen.settle()
+  previewed = seen.pieces()
+  seen.press("\x1b")
+  expect seen.pieces() == before and previewed != before
+
+  seen.press("l")
+  seen.settle()
+  seen.session.send_keys("l")
+  seen.render()
+  expect seen.contest().game.turns_left == 39 and seen.pieces() == previewed
+}
