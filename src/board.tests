@@ -82,3 +82,52 @@ test "all through a game, the marks go by the jaw's reach alone" (lane: Starting
     expect marked == reach
   }
 }
+
+// The hunter after none to three left turns in midstream.
+fn turned_left(turns: Int) -> Scene {
+  var game = Game.new(3).after(:wait).after(:stroke(:lunge))
+  for _ in 0..turns {
+    game = game.after(:wait).after(:stroke(:turn_left)).after(:wait).after(:stroke(:thrash))
+  }
+
+  Scene { game, flow_of: game.hunter }
+}
+
+test "every arrow points where its water goes" {
+  scene = turned_left(each(0..4))
+  ways = Map.of_pairs([
+    ("←", (-1, 0)),
+    ("→", (1, 0)),
+    ("↑", (0, -1)),
+    ("↓", (0, 1)),
+    ("↖", (-1, -1)),
+    ("↗", (1, -1)),
+    ("↙", (-1, 1)),
+    ("↘", (1, 1)),
+  ])
+  for column in 0..columns {
+    for lane in 0..lanes {
+      to = scene.flow_of.flow(Square { column, lane }) else continue
+      mark = text_at(scene, column, lane).char_list()[11]
+      expect ways.get("{mark}") == (to.column - column, to.lane - lane)
+    }
+  }
+}
+
+test "the hunter's red eyes are drawn on the jaw's square" {
+  scene = turned_left(each(0..4))
+  var frame = Frame.new((width, height)), eyes = Set<Square>()
+  draw(edit frame, scene)
+  for y, row in frame.runs() {
+    var x = 0
+    for run in row {
+      if run.style.color == :numbered(196) or run.style.background == :numbered(196) {
+        eyes.add(Square { column: x / 7, lane: (y - 1) / 2 })
+      }
+
+      x += run.text.char_count()
+    }
+  }
+
+  expect eyes.keys() == [scene.game.hunter.jaw()]
+}

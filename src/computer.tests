@@ -67,9 +67,10 @@ test "between equals, a third to two thirds of the fish get through" {
 }
 
 test "each level picks the best move that it can see, at its own depth" {
+  set_time_limit(120s)
   (level, shoal_depth, hunter_depth) =
     each((Level.easy, 1, 1), (Level.normal, 2, 3), (Level.hard, 4, 5))
-  game = after_random_moves(3, 7, each(30, 31, 50, 51, 76, 77))
+  game = after_random_moves(3, 7, each(20..60))
   depth = if game.to_move is :shoal { shoal_depth } else { hunter_depth }
   worths = Map.of(
     legal_choices(game),

@@ -119,3 +119,18 @@ test "a fish that has left the river is dropped, and can't be picked again" {
 
   expect play.contest.game.shoal.escaped() > 0
 }
+
+test "nothing stays picked after the swap" {
+  var play = Play.new(:shoal, :easy, 1)
+  while not play.contest.game.is_over() {
+    play.wait()
+    play.move_computer()
+  }
+
+  play.pick(
+    play.contest.game.shoal.fish.find_where(fish => fish is :swimming(_))
+      else panic("some fish are left")
+  )
+  play.swap_sides()
+  expect play.selection.ids.is_empty() and play.glide is none
+}

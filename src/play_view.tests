@@ -105,3 +105,13 @@ test "only the shoal is shown where the jaw threatens" {
   expect screen_after(:shoal, [""]).contains(" !   ! ")
   expect not screen_after(:hunter, [""]).contains(" !   ! ")
 }
+
+test "a preview keeps the arrows from before the stroke, which are what moves the fish" {
+  var play = Play.new(:hunter, :easy, 1)
+  play.move_computer()
+  play.try_stroke(:lunge)
+  for _ in 0..glide.frames {
+    expect scene(play).flow_of == play.contest.game.hunter
+    play.advance_glide()
+  }
+}

@@ -42,3 +42,13 @@ test "a ride is followed by a push and a pull" {
   moves.push(:stroke(:thrash))
   expect last_of(moves) == "The spinosaurus thrashes. C is pushed aside. D is pulled along."
 }
+
+test "a fish that swims out of the river gets through" {
+  var moves = List<Move>()
+  for column in 1..=10 {
+    at = Square { column, lane: 0 }
+    moves.extend([:swim(Line { first: at, last: at }, :upstream), :stroke(:thrash)])
+  }
+
+  expect last_of(moves[..19]) == "Fish A swims upstream. A gets through!"
+}

@@ -6,7 +6,7 @@ import ./play_view { computer_pause }
 import ./river { Direction, Square }
 import ./shoal { Shoal }
 
-type Screen { app: App, session: ui.Session, text: Text = "" }
+type Screen { app: App, session: ui.Session, text: Text = "", highlighted: List<Text> = [] }
 
 fn Screen.new(seed: u64 = 1, size: (Int, Int) = (80, 24)) -> Screen {
   var opened = Screen { app: App.new(seed), session: ui.Session.new(size) }
@@ -15,8 +15,14 @@ fn Screen.new(seed: u64 = 1, size: (Int, Int) = (80, 24)) -> Screen {
 }
 
 fn Screen.render(edit self) {
-  @text =
-    @session.render((edit provider) => with ui.View = edit provider { show(edit @app) }).text()
+  frame = @session.render((edit provider) => with ui.View = edit provider { show(edit @app) })
+  @text = frame.text()
+  @highlighted.clear()
+  for row in frame.runs() {
+    for run in row {
+      if run.style.reverse { @highlighted.push(run.text.trim()) }
+    }
+  }
 }
 
 // Types the keys, and then lets the computer move.
@@ -183,6 +189,9 @@ fn Screen.finish_match(edit self, skill: Level) -> Int {
   leader = if start.human_side is :shoal { "You" } else { "The computer" }
   expect @text.contains("{leader} got {first.escaped()} through")
   expect @contest().game.hunter == start.game.hunter
+
+  // The first game's picks and news are gone.
+  expect @highlighted.is_empty() and not @text.contains("The spinosaurus ")
   second = @finish_game(skill)
 
   (mine, theirs) = if start.human_side is :shoal { (first, second) } else { (second, first) }
@@ -269,4 +278,13 @@ test "a preview draws the position after the stroke, and Esc takes it back" {
   seen.session.send_keys("l")
   seen.render()
   expect seen.contest().game.turns_left == 39 and seen.pieces() == previewed
+}
+
+test "the chosen level is highlighted, and so are the picked fish" {
+  var seen = Screen.new()
+  expect seen.highlighted == ["2 normal"]
+  seen.press("3")
+  expect seen.highlighted == ["3 hard"]
+  seen.press("fac")
+  expect seen.highlighted == ["><A>┼┼", "><B>┼┼", "><C>┼┼"]
 }
