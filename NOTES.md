@@ -14,8 +14,10 @@ SPEC.md is a short brief. These are the readings that were chosen where it could
 3. All displacement is worked out from the position before the stroke, so it never matters which fish is looked at first.
 4. Two fish pushed toward one square both stay put.
 5. Nothing shares a square, and nothing leaves the river except a fish that swims out upstream.
-6. The shoal moves one fish or one touching line, and goes farther than a square only by riding the wake.
+6. The shoal moves one fish or one touching line, and goes farther than a square only by riding the wake, through clear water.
 7. The match is fair: both games start alike, the computer plays by my rules, every game ends, and whoever got more fish through wins.
+8. The hunter never turns twice running.
+9. The computer plays at the chosen level, and a seed repeats the same start and the same replies to the same moves.
 
 ## Other rules
 - The fish start in the two downstream columns, on every lane but the middle one. The hunter starts facing them, with its sail in the eighth column, in a lane that's drawn once for the match and is never along a bank.

@@ -26,20 +26,51 @@ Two fish sent toward one square both stay put. So does a fish that's sent out of
 
 ## What's proved
 
-For every position and every move:
+These hold for every position and every move. Unless it says so, a proof doesn't rule out a panic.
 
+**The fish**
 - Caught, escaped and swimming fish total twelve. A fish that's caught or has escaped stays so.
 - A fish is caught when the jaw lands on it, and in no other way.
 - A stroke moves a fish only along the flow from before the stroke, to a square that was empty then. It does move it if nothing is in the way and no other fish is sent there.
 - Two fish pushed toward one square both stay put, though the jaw can still catch one where it is.
 - No fish shares a square with another, or with the hunter.
 - A swim moves just one fish or one touching line, all alike, and farther than a square only from the wake. Swimming off the upstream end is the only way to escape.
+- A ride goes three squares upstream, and never passes through the hunter or a fish that stays behind.
+
+**The hunter**
+- Its jaw, body and wake, and the flow around it, are as in the diagram above, whichever way it faces.
+- Each stroke takes it where "How to play" says, and all of it stays in the river.
+- It never turns twice running.
+
+**A game**
+- It starts with twelve fish at the downstream end, the hunter facing them, and 40 turns to go.
 - The sides alternate, the side to move always has a legal move, and every move brings the night closer.
-- A match has a result exactly when its second game is over, and the higher number of escapes wins.
+- A move is refused exactly when it breaks a rule.
+- It's over exactly when night has fallen or no fish is swimming, and no move is accepted after that.
+
+**A match**
+- Both games start from the same position, with the sides swapped. The swap keeps the first game's result for whoever led those fish.
+- Playing a move changes neither that result, nor the sides, nor the starting lane.
+- It has a result exactly when its second game is over, and the higher number of escapes wins.
+- It has the side and the level that it was started with, and the computer's search is given that level on every move. The move that it chooses is legal.
+- Each action of yours or the computer's makes at most one move, under the same rules. You can't move for the computer.
+- In your turn, a legal move is accepted. A refused one leaves a notice, and doesn't use up the turn.
+- The first press of a stroke moves nothing. Confirming it gives exactly the previewed position, and never panics.
+
+The compiler also checks that only `main` draws from the system's random numbers.
+
+## What's checked as it runs
+
+The program panics if the computer is asked to move out of turn, or the sides are swapped at any time but the end of the first game. Indexes and arithmetic that the compiler couldn't prove safe are checked too, mostly in the drawing and the computer's search.
 
 ## What's only tested
 
-- Which squares make up the jaw, the body and the wake, where each stroke takes the hunter, its slow turning, and exactly which moves are refused. Random games are compared with a separate, plain version of the rules.
-- That both games of a match start alike.
-- The computer's play. Its moves also go through the same check as yours, at run time.
-- The screen and the keys, and that nothing panics. One script plays a turn in the built program.
+The proofs stop at the actions, such as "swim upstream", and at the position that they lead to.
+
+- Which key is which action, which fish your letters pick, and which squares lie between a line's two ends.
+- That the screen shows the true position, marks, scores and winner, and that a notice gives the right reason. Tests type whole matches and read the screen after every turn. One script plays a turn in the built program.
+- That `--seed` repeats a match, and that the hunter's lane varies between matches.
+- How well the computer plays, how far each level looks ahead, and that its search ends.
+- That nothing else panics.
+
+Random games are also compared with a separate, plain version of the rules.
