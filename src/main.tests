@@ -2,6 +2,7 @@
 import sockets { FakeSignals }
 import system { FakeEnv, FakeLog, FakeStdin, FakeStdout }
 import unix { FakeTerminal }
+import extra/tui
 
 with Env = FakeEnv.new(),
   Log = FakeLog.new(),
@@ -71,4 +72,26 @@ test "matches vary with the seed, and without one" {
 test "a seed that isn't a whole number is refused" {
   Env.arguments = ["--seed", each("x", "-1", "18446744073709551616")]
   expect main() == 2 and Terminal.mode is :normal
+}
+
+// What the terminal shows once these bursts of keys have arrived, a tenth of a second apart, and
+// everything has come to rest. `start` is the key that starts the match.
+fn screen_after(start: Str, bursts: [Str]) -> Text {
+  Env.arguments = ["--seed", "1"]
+  Stdout.out.clear()
+  Stdin.after(1s, start)
+  for at, keys in bursts { Stdin.after(2s + 100ms * at, keys) }
+  Stdin.after(5s, "\x03")
+  expect main() == 130
+
+  // The program ends by switching back to the shell's screen.
+  (drawn, _) = Stdout.out.cut_bytes("\x1b[?1049l")
+  var screen = tui.Pane.new(80, 24, 0)
+  _ = screen.push(drawn)
+  screen.frame(0).text()
+}
+
+test "Esc and a letter that arrive together drop one fish and pick another" {
+  run_as_written()
+  expect screen_after("f", ["a", "\x1bd", "\x1b[C"]).contains("Fish D swims upstream.")
 }
