@@ -95,3 +95,16 @@ test "Esc and a letter that arrive together drop one fish and pick another" {
   run_as_written()
   expect screen_after("f", ["a", "\x1bd", "\x1b[C"]).contains("Fish D swims upstream.")
 }
+
+test "keys do the same whether they arrive together or one at a time" {
+  run_as_written()
+  (start, keys) = each(
+    ("f", ["a", "d", "\x1b[C", "\x1b", "?", "q"]),
+    ("s", ["l", "\r", "\x1b[A", "\x1b", "?", "q"]),
+  )
+
+  // The first of these keys has picked a fish or previewed a stroke by the time the two arrive.
+  (one, other) = (each(keys), each(keys))
+  expect screen_after(start, [keys[0], "{one}{other}"])
+    == screen_after(start, [keys[0], one, other])
+}
