@@ -15,7 +15,7 @@ fn screen_after(side: Side, groups: [Str]) -> Text {
   for keys in groups {
     session.advance(computer_pause)
     _ = render(edit session, edit play)
-    session.send_keys(keys)
+    session.send_keys(keys, uses_alt: false)
     for _ in 0..glide.frames {
       screen = render(edit session, edit play)
       session.advance(frame_time)

@@ -27,7 +27,7 @@ fn Screen.render(edit self) {
 
 // Types the keys, and then lets the computer move.
 fn Screen.press(edit self, keys: Str) {
-  @session.send_keys(keys)
+  @session.send_keys(keys, uses_alt: false)
   @render()
   @session.advance(computer_pause)
   @render()
