@@ -79,3 +79,18 @@ test "each level picks the best move that it can see, at its own depth" {
   var rng = random.new(1)
   expect worths.get(choose(game, level, edit rng)) == worths.values().max()
 }
+
+test "the last fish swims out as soon as it can, however far away the hunter is" {
+  var game = Game.new(3), rng = random.new(2)
+  while not game.is_over() {
+    is_at_exit = game.shoal.swimming() == 1
+      and game.shoal.fish.any(fish => fish is :swimming(at) and at.column == 10)
+    game = game.after(choose(game, :easy, edit rng))
+    expect game.is_over() == is_at_exit
+    if is_at_exit { return }
+
+    // The hunter goes to the downstream end, and stays there.
+    game = game.after(:stroke(if game.turns_left > 37 { :lunge } else { :thrash }))
+    expect not game.is_over()
+  }
+}
