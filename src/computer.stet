@@ -61,17 +61,35 @@ fn legal_choices(game: Game) -> List<Choice> {
 // A fish is worth little until it's well upstream, which makes the shoal run for it and not hide.
 // Its worth fades once there are under three turns for each square that it still has to swim.
 fn swimmer_worth(at: Square, turns_left: Int) -> Int {
+  claim result <= 900
+
   turns_wanted = 3 * (river.columns - at.column)
   (150 + 35 * at.column + 4 * at.column * at.column) * min(turns_left, turns_wanted) / turns_wanted
 }
 
+spec fn swimmers_before(shoal: Shoal, id: Int) -> Int {
+  shoal.fish[..id].count(fish => fish is :swimming(_))
+}
+
 fn score(game: Game) -> Int {
+  // Getting all the remaining fish through beats any position that leaves some in the river.
+  claim if game.is_over() {
+    result == escape_worth * game.shoal.escaped()
+  } else {
+    result < escape_worth * (game.shoal.escaped() + game.shoal.swimming())
+  }
+
   var total = escape_worth * game.shoal.escaped()
   if game.is_over() { return total }
 
   jaw = game.hunter.jaw()
   var nearest = river.columns + river.lanes
-  for fish in game.shoal.fish {
+  for id, fish in game.shoal.fish {
+    invariant total
+      <= escape_worth * game.shoal.escaped()
+        + (900 + 2 * touch_worth) * swimmers_before(game.shoal, id)
+    invariant swimmers_before(game.shoal, id) == 0 or nearest < river.columns + river.lanes
+
     :swimming(at) = fish else continue
     touches = line_directions.count(way => at.step(way) is some(to) and game.shoal.has_fish_at(to))
     total += swimmer_worth(at, game.turns_left) + touch_worth * touches
