@@ -21,6 +21,7 @@ const escape_worth = 1000
 const touch_worth = 10
 const jaw_distance_worth = 10
 const beyond_any_score = 1_000_000
+const beyond_any_distance = river.columns + river.lanes
 
 const line_directions: [Direction; 2] = [:upstream, :south]
 
@@ -71,24 +72,36 @@ spec fn swimmers_before(shoal: Shoal, id: Int) -> Int {
   shoal.fish[..id].count(fish => fish is :swimming(_))
 }
 
+// The score once every fish that hasn't been caught has swum out.
+spec fn all_through_score(shoal: Shoal) -> Int {
+  escape_worth * (shoal.escaped() + shoal.swimming()) + jaw_distance_worth * beyond_any_distance
+}
+
 fn score(game: Game) -> Int {
-  // Getting all the remaining fish through beats any position that leaves some in the river.
-  claim if game.is_over() {
-    result == escape_worth * game.shoal.escaped()
-  } else {
-    result < escape_worth * (game.shoal.escaped() + game.shoal.swimming())
+  // A finished game is worth its escapes, and less than one more.
+  claim if game.is_over() { result / escape_worth == game.shoal.escaped() }
+
+  // Swimming the last fish out beats any position that leaves some in the river.
+  claim if game.shoal.swimming() == 0 and game.to_move is :hunter {
+    result == all_through_score(game.shoal)
+  } else if not game.is_over() {
+    result < all_through_score(game.shoal)
   }
 
   var total = escape_worth * game.shoal.escaped()
-  if game.is_over() { return total }
+  if game.is_over() {
+    // Fish that swim out keep their distance from the jaw, or the last would stay to earn it.
+    has_swum_out = game.to_move is :hunter
+    return if has_swum_out { total + jaw_distance_worth * beyond_any_distance } else { total }
+  }
 
   jaw = game.hunter.jaw()
-  var nearest = river.columns + river.lanes
+  var nearest = beyond_any_distance
   for id, fish in game.shoal.fish {
     invariant total
       <= escape_worth * game.shoal.escaped()
         + (900 + 2 * touch_worth) * swimmers_before(game.shoal, id)
-    invariant swimmers_before(game.shoal, id) == 0 or nearest < river.columns + river.lanes
+    invariant swimmers_before(game.shoal, id) == 0 or nearest < beyond_any_distance
 
     :swimming(at) = fish else continue
     touches = line_directions.count(way => at.step(way) is some(to) and game.shoal.has_fish_at(to))

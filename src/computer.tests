@@ -80,14 +80,13 @@ test "each level picks the best move that it can see, at its own depth" {
   expect worths.get(choose(game, level, edit rng)) == worths.values().max()
 }
 
-test "the last fish swims out as soon as it can, however far away the hunter is" {
+test "the last fish swim out as soon as they can, however far away the hunter is" {
   var game = Game.new(3), rng = random.new(2)
   while not game.is_over() {
-    is_at_exit = game.shoal.swimming() == 1
-      and game.shoal.fish.any(fish => fish is :swimming(at) and at.column == 10)
+    can_finish = legal_choices(game).any(choice => choice.next.shoal.swimming() == 0)
     game = game.after(choose(game, :easy, edit rng))
-    expect game.is_over() == is_at_exit
-    if is_at_exit { return }
+    expect game.is_over() == can_finish
+    if can_finish { return }
 
     // The hunter goes to the downstream end, and stays there.
     game = game.after(:stroke(if game.turns_left > 37 { :lunge } else { :thrash }))
