@@ -41,6 +41,25 @@ pub type Play {
     if old @contest.to_move() != :human { @contest == old @contest }
   }
 
+  // The player never makes a stroke unseen, whichever action it comes by.
+  claim every method except [make, move_computer, swap_sides] {
+    if @contest.human_side is :hunter and @contest != old @contest {
+      (old @preview)?.game == @contest.game
+    }
+  }
+
+  // Only asking for a move uses up a turn. A pick, Esc or the end of a glide doesn't.
+  claim every method except [
+    make,
+    move_computer,
+    swap_sides,
+    swim,
+    wait,
+    try_stroke,
+    steer,
+    confirm,
+  ] { @contest == old @contest }
+
   // A preview is never stale: it's what the player's stroke would do now.
   claim if @preview is some(shown) {
     @contest.human_side is :hunter
@@ -108,6 +127,8 @@ spec fn Play.has_tried(self, move: Move, before: Game) -> Bool {
 pub fn Play.swim(edit self, swim: Swim) {
   claim if old @is_turn_as(:shoal) and old @selection.line(@contest.game.shoal) is some(line) {
     @has_tried(:swim(line, swim), old @contest.game)
+  } else {
+    @contest == old @contest
   }
 
   if not @is_turn_as(:shoal) { return }
@@ -133,7 +154,11 @@ pub fn Play.can_ride(self) -> Bool {
 }
 
 pub fn Play.wait(edit self) {
-  claim if old @is_turn_as(:shoal) { @has_tried(:wait, old @contest.game) }
+  claim if old @is_turn_as(:shoal) {
+    @has_tried(:wait, old @contest.game)
+  } else {
+    @contest == old @contest
+  }
 
   if not @is_turn_as(:shoal) { return }
   @make(:wait) catch _ { panic("the shoal can always wait") }
