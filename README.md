@@ -55,6 +55,7 @@ These hold for every position and every move. Unless it says so, a proof doesn't
 - It has the side and the level that it was started with, and the computer's search is given that level on every move. The move that it chooses is legal.
 - Each action of yours or the computer's makes at most one move, under the same rules. You can't move for the computer.
 - In your turn, a legal move is accepted. A refused one leaves a notice, and doesn't use up the turn.
+- Your swim moves every fish that's picked, and no other.
 - Picking fish, dropping them, or swimming with none picked never uses up the turn.
 - You never make a stroke that wasn't being previewed. Confirming one gives exactly the previewed position, and never panics.
 

@@ -23,7 +23,16 @@ fn line_through(shoal: Shoal, ids: [FishId]) -> Line? {
   if line.is_touching(shoal) { line } else { none }
 }
 
+// These are all the fish on the line, and no others.
+spec fn are_fish_of(ids: [FishId], shoal: Shoal, line: Line) -> Bool {
+  every id in 0..size {
+    ids.has(id) == (shoal.fish[id] is :swimming(at) and line.has(at))
+  }
+}
+
 fn members(shoal: Shoal, line: Line) -> List<FishId> {
+  claim are_fish_of(result, shoal, line)
+
   var ids = List<FishId>()
   for id in 0..size {
     if shoal.fish[id] is :swimming(at) and line.has(at) { ids.push(id) }
@@ -42,6 +51,9 @@ pub fn Selection.pick(edit self, shoal: Shoal, id: FishId) {
 
 // Returns none unless exactly the picked fish make a line.
 pub fn Selection.line(self, shoal: Shoal) -> Line? {
+  // A swim moves every fish that's picked, and no other.
+  claim if result is some(line) { are_fish_of(@ids, shoal, line) }
+
   line = try line_through(shoal, @ids)
   if members(shoal, line) == @ids { line } else { none }
 }

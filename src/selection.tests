@@ -1,4 +1,6 @@
+import random
 import ./diagram { shoal_in }
+import ./river { Square }
 
 fn picked(picture: Str, ids: [FishId]) -> Selection {
   var selection = Selection.new()
@@ -25,4 +27,32 @@ test "a line that loses its leader stays picked" { expect followed_to(".ab") == 
 
 test "a line that's broken up is dropped, even if another fish fills the gap" {
   expect followed_to(each("a.c", "ab/..c", "adc/.b")).is_empty()
+}
+
+test "any two letters pick the line between them if there is one, or else the second" (seed: u32) {
+  // Twelve fish on sixteen squares make many lines, and some gaps.
+  var squares = List.filled_by(16, at => Square { column: at / 4, lane: at % 4 })
+  var rng = random.new(seed), crowd = Shoal.new()
+  rng.shuffle(edit squares)
+  for id in 0..size { crowd.fish[id] = :swimming(squares[id]) }
+
+  var selection = Selection.new()
+  (one, other) = (rng.below(size), rng.below(size))
+  selection.pick(crowd, one)
+  selection.pick(crowd, other)
+
+  span = steps(squares[one], squares[other])
+  between = List.filled_by(size, id => id).filter(id => {
+    steps(squares[one], squares[id]) + steps(squares[id], squares[other]) == span
+  })
+
+  is_straight =
+    squares[one].column == squares[other].column or squares[one].lane == squares[other].lane
+  expected: List<Int> = if is_straight and between.size == span + 1 { between } else { [other] }
+  expect selection.ids.map(id => Int(id)) == expected
+  expect selection.line(crowd) is some(line) and line.is_touching(crowd)
+}
+
+fn steps(from: Square, to: Square) -> Int {
+  (from.column - to.column).abs() + (from.lane - to.lane).abs()
 }
