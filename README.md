@@ -32,7 +32,7 @@ These hold for every position and every move. Unless it says so, a proof doesn't
 - Caught, escaped and swimming fish total twelve. A fish that's caught or has escaped stays so.
 - A fish is caught when the jaw lands on it, and in no other way.
 - A stroke moves a fish only along the flow from before the stroke, to a square that was empty then. It does move it if nothing is in the way and no other fish is sent there.
-- Two fish pushed toward one square both stay put, though the jaw can still catch one where it is.
+- Two fish pushed toward one square both stay put, and neither is caught.
 - No fish shares a square with another, or with the hunter.
 - A swim moves just one fish or one touching line, all alike, and farther than a square only from the wake. Swimming off the upstream end is the only way to escape.
 - A ride goes three squares upstream, and never passes through the hunter or a fish that stays behind.

@@ -1,7 +1,7 @@
 // One game: whose turn it is, which moves are allowed, and when it ends.
 import ./hunter { Hunter, Stroke }
 import ./river { Square }
-import ./shoal { Shoal, size }
+import ./shoal { FishId, Shoal, size }
 import ./swim { Line, Swim, after_swim, may_swim }
 import ./wash { wash }
 
@@ -137,5 +137,18 @@ pub proof fn never_turns_twice_running(start: Game, first: Move, between: Move, 
     middle.hunter.facing == start.hunter.facing or end.hunter.facing == middle.hunter.facing
   } catch _ {
     true
+  }
+}
+
+// Two fish pushed toward one square both stay put, with no exception for the jaw: flows meet only
+// in the wake, where it never lands.
+pub proof fn jammed_fish_stay_put(game: Game, stroke: Stroke, one: FishId, other: FishId) {
+  claim if game.allows(:stroke(stroke))
+      and one != other
+      and game.shoal.fish[one] is :swimming(here)
+      and game.shoal.fish[other] is :swimming(there)
+      and game.hunter.flow(here) is some(to)
+      and game.hunter.flow(there) == to {
+    game.after(:stroke(stroke)).shoal.fish[one] == :swimming(here)
   }
 }
