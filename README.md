@@ -52,7 +52,7 @@ These hold for every position and every move. Unless it says so, a proof doesn't
 - Both games start from the same position, with the sides swapped. The swap keeps the first game's result for whoever led those fish.
 - Playing a move changes neither that result, nor the sides, nor the starting lane.
 - It has a result exactly when its second game is over, and the higher number of escapes wins.
-- It has the side and the level that it was started with, and the computer's search is given that level on every move. The move that it chooses is legal.
+- It has the side and the level that it was started with, and the computer's search is given that level on every move. The search always ends, has a move to consider until the game is over, and chooses a legal one.
 - Each action of yours or the computer's makes at most one move, under the same rules. You can't move for the computer.
 - In your turn, a legal move is accepted. A refused one leaves a notice, and doesn't use up the turn.
 - Your swim moves every fish that's picked, and no other.
@@ -72,7 +72,7 @@ The proofs stop at the actions, such as "swim upstream", and at the position tha
 - Which key is which action, which fish your letters pick, and which squares lie between a line's two ends.
 - That the screen shows the true position, marks, scores and winner, and that a notice gives the right reason. Tests type whole matches and read the screen after every turn. One script plays a turn in the built program.
 - That `--seed` repeats a match, and that the hunter's lane varies between matches.
-- How well the computer plays, how far each level looks ahead, and that its search ends.
+- How well the computer plays, and how far each level looks ahead. It's proved to score swimming its last fish out above leaving any in the river, but that it then does so is only tested.
 - That nothing else panics.
 
 Random games are also compared with a separate, plain version of the rules.

@@ -35,6 +35,8 @@ fn lines(shoal: Shoal) -> List<Line> {
     for direction in line_directions {
       var last = first
       while last.step(direction) is some(next) and shoal.has_fish_at(next) {
+        decreases river.columns + river.lanes - last.column - last.lane
+
         last = next
         found.push(Line { first, last })
       }
@@ -46,6 +48,7 @@ fn lines(shoal: Shoal) -> List<Line> {
 
 fn legal_choices(game: Game) -> List<Choice> {
   claim every choice in result { game.allows(choice.move) }
+  claim result.is_empty() == game.is_over()
 
   moves = match game.to_move {
     :hunter => Stroke.all.map(stroke => Move.stroke(stroke))
@@ -120,7 +123,7 @@ fn for_side(side: Side, shoal_score: Int) -> Int {
 
 // What a choice is worth to the side that makes it, looking `depth` more moves ahead. An answer
 // outside `floor` to `ceiling` is only a bound.
-fn worth(choice: Choice, depth: Int, floor: Int, ceiling: Int) -> Int {
+fn worth(choice: Choice, depth: Size, floor: Int, ceiling: Int) -> Int {
   side = choice.move.side()
   if depth == 0 or choice.next.is_over() { return for_side(side, choice.score) }
 
@@ -139,6 +142,7 @@ pub fn choose(game: Game, level: Level, edit rng: random.Rng) -> Move {
   require not game.is_over()
 
   claim game.allows(result)
+  claim terminates
 
   depth = if game.to_move is :shoal { level.shoal_depth } else { level.hunter_depth }
   var choices = legal_choices(game)
