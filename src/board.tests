@@ -1,6 +1,6 @@
 import random
 import ./computer
-import ./game { StartingLane }
+import ./game { Move, StartingLane }
 
 fn opening() -> Scene {
   game = Game.new(3)
@@ -130,4 +130,29 @@ test "the hunter's red eyes are drawn on the jaw's square" {
   }
 
   expect eyes.keys() == [scene.game.hunter.jaw()]
+}
+
+// Random strokes take the hunter to the banks and the ends, where the computer seldom goes.
+test "any move can be drawn partway, clear of the banks" (lane: StartingLane, seed: u32) {
+  set_time_limit(120s)
+  var game = Game.new(lane), rng = random.new(seed)
+  empty_banks = banks(opening())
+  while not game.is_over() {
+    move: Move = match game.to_move {
+      :shoal => computer.choose(game, :easy, edit rng)
+      :hunter => :stroke(Stroke.all[rng.below(Stroke.all.size)])
+    }
+
+    next = game.after(move) catch _ { continue }
+    motion = Glide { from: game, frame: 1 + rng.below(glide.frames - 1) }
+    expect banks(Scene { game: next, flow_of: game.hunter, glide: motion }) == empty_banks
+    game = next
+  }
+}
+
+fn banks(scene: Scene) -> Text {
+  var frame = Frame.new((width, height))
+  draw(edit frame, scene)
+  screen = frame.text()
+  "{screen.lines()[0]}/{screen.lines()[height - 1]}"
 }
