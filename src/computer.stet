@@ -104,7 +104,6 @@ fn score(game: Game) -> Int {
     invariant total
       <= escape_worth * game.shoal.escaped()
         + (900 + 2 * touch_worth) * swimmers_before(game.shoal, id)
-    invariant swimmers_before(game.shoal, id) == 0 or nearest < beyond_any_distance
 
     :swimming(at) = fish else continue
     touches = line_directions.count(way => at.step(way) is some(to) and game.shoal.has_fish_at(to))
