@@ -288,3 +288,59 @@ test "the chosen level is highlighted, and so are the picked fish" {
   seen.press("fac")
   expect seen.highlighted == ["><A>┼┼", "><B>┼┼", "><C>┼┼"]
 }
+
+// Starts with `--seed 3`, and waits for the player's turn after each group of keys.
+fn screen_after(groups: [Str]) -> Screen {
+  var seen = Screen.new(3)
+  for keys in groups { seen.take_turn(keys) }
+  seen
+}
+
+fn Screen.take_turn(edit self, keys: Str) {
+  @press(keys)
+  @settle()
+}
+
+test "with Caps Lock on, Q quits from the menu" { expect screen_after(["Q"]).session.has_quit() }
+
+test "a stroke that's previewed in one case is made by the same letter in either" {
+  var seen = screen_after(["S", each("L", "l")])
+  expect seen.text.contains("Preview: The spinosaurus lunges.")
+  seen.take_turn(each("l", "L"))
+  expect seen.text.contains("The spinosaurus lunges.") and not seen.text.contains("Preview")
+  expect seen.text.contains("39 turns until night")
+}
+
+test "with Caps Lock on, R tries to ride, and Q, N and Y ask and answer" {
+  var seen = screen_after(["F", "A", "R"])
+  expect seen.text.contains("To ride, one of those fish has to be in the wake behind the tail.")
+  expect seen.text.contains("40 turns until night")
+  playing = seen.text
+  seen.press("Q")
+  expect seen.text.contains("Give up this match?")
+  seen.press("N")
+  expect seen.text == playing and not seen.session.has_quit()
+  seen.press("QY")
+  expect seen.session.has_quit()
+}
+
+test "a whole match with Caps Lock on looks the same as one without" {
+  set_time_limit(120s)
+  var small = Screen.new(3), capital = Screen.new(3)
+  for (keys, goal) in [
+    ("f", "you are the shoal"),
+    (" ", "Press s to swap sides."),
+    ("s", "you are the spinosaurus"),
+    ("tt", "Press n for a new one"),
+    ("n", "Start as the fish"),
+  ] {
+    for _ in 0..40 {
+      small.take_turn(keys)
+      capital.take_turn(keys.upper_ascii())
+      expect capital.text == small.text
+      if small.text.contains(goal) { break }
+    }
+
+    expect capital.text.contains(goal)
+  }
+}
