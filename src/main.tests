@@ -108,3 +108,11 @@ test "keys do the same whether they arrive together or one at a time" {
   expect screen_after(start, [keys[0], "{one}{other}"])
     == screen_after(start, [keys[0], one, other])
 }
+
+// After Esc, some capitals also begin a terminal's own sequences.
+test "a capital that arrives with Esc does what its small letter does" {
+  run_as_written()
+  letter = "{each("abcdefghijklmnopqrstuvwxyz".char_list())}"
+  expect screen_after("f", ["a", "\x1b{letter.upper_ascii()}", "c"])
+    == screen_after("f", ["a", "\x1b{letter}", "c"])
+}

@@ -344,3 +344,87 @@ test "a whole match with Caps Lock on looks the same as one without" {
     expect capital.text.contains(goal)
   }
 }
+
+const alphabet = "abcdefghijklmnopqrstuvwxyz"
+
+type Place =
+  | menu
+  | rules
+  | shoal
+  | fish_picked
+  | hunter
+  | preview
+  | computer_moving
+  | first_game_over
+  | match_over
+
+fn screen_at(place: Place) -> Screen {
+  var seen = Screen.new(3)
+  match place {
+    :menu => {}
+    :rules => seen.press("f?")
+    :shoal => seen.take_turn("f")
+    :fish_picked => seen.take_turn("fa")
+    :hunter => seen.take_turn("s")
+    :preview => seen = screen_after(["s", "l"])
+    :computer_moving => {
+      seen.session.send_keys("f ")
+      seen.render()
+    }
+    :first_game_over => {
+      seen.press("1f")
+      seen.press_until(" ", "Press s to swap sides.")
+    }
+    :match_over => {
+      seen = screen_at(:first_game_over)
+      seen.press("s")
+      seen.press_until("tt", "Press n for a new one")
+    }
+  }
+
+  seen
+}
+
+fn Screen.expect_same_as(self, other: Screen) {
+  expect @text == other.text and @highlighted == other.highlighted
+  expect @app.play?.contest == other.app.play?.contest
+    and @session.has_quit() == other.session.has_quit()
+}
+
+test "on every screen, each capital does what its small letter does" {
+  set_time_limit(120s)
+  var start = screen_at(each(Place.all))
+
+  // In the middle of a match, q puts the question on top.
+  if start.app.is_mid_match() and each(false, true) { start.press("q") }
+  for letter in alphabet.chars {
+    var small = copy start, capital = copy start
+    small.press("{letter}")
+    capital.press("{letter}".upper_ascii())
+    capital.expect_same_as(small)
+  }
+}
+
+test "typing any of the letters as capitals never changes what happens" (
+  seed: u64,
+  choices: List<(u8, Bool)>,
+) {
+  set_time_limit(120s)
+  var small = Screen.new(seed), mixed = Screen.new(seed)
+  for (choice, is_capital) in choices.first_items(60) {
+    events = small.session.active_events()
+    event = events[choice % events.size]
+    small.session.send_event(event)
+    if event is :key(:char(letter), :plain) {
+      mixed.session.send_keys(
+        if is_capital { "{letter}".upper_ascii() } else { "{letter}".lower_ascii() }
+      )
+    } else {
+      mixed.session.send_event(event)
+    }
+
+    small.press("")
+    mixed.press("")
+    mixed.expect_same_as(small)
+  }
+}
