@@ -8,7 +8,6 @@ SPEC.md is a short brief. These are the readings that were chosen where it could
 - **What is riding the wake?** A move that the shoal chooses: three squares upstream, for a fish in the wake or a line that has one. The pull alone could never carry a fish out of the river.
 - **What if neither side makes progress?** Night falls after 40 turns, and fish that are still swimming didn't get through.
 - **Should fish that are pushed aside ever jam?** They can't: each flank square flows straight out, to a square of its own. So "two fish pushed toward one square" only happens to fish that the wake pulls. The alternative is a bow wave, or flank flows that meet.
-- **Should capitals work for every key?** They only pick fish. With Caps Lock on, `r`, `l`, `t`, `q` and the other commands do nothing, and no notice says why. The alternative is to ignore case everywhere.
 
 ## Rules that must always hold
 1. Caught, escaped and swimming fish always total twelve, and a fish that's caught or has escaped stays so.
@@ -20,6 +19,7 @@ SPEC.md is a short brief. These are the readings that were chosen where it could
 7. The match is fair: both games start alike, the computer plays by my rules, every game ends, and whoever got more fish through wins.
 8. The hunter never turns twice running.
 9. The computer plays at the chosen level, and a seed repeats the same start and the same replies to the same moves.
+10. Typing any of my letters as capitals never changes what happens, on any screen.
 
 ## Other rules
 - The fish start in the two downstream columns, on every lane but the middle one. The hunter starts facing them, with its sail in the eighth column, in a lane that's drawn once for the match and is never along a bank.
@@ -30,6 +30,7 @@ SPEC.md is a short brief. These are the readings that were chosen where it could
 - The water never carries a fish out of the river, even at the upstream end.
 - A refused move says why, and doesn't use up the turn. A move that's made can't be undone.
 - Picked fish stay picked for as long as they're a line. Esc drops them, or a previewed stroke.
+- The help lines show small letters.
 - Alt and a key acts as Esc and then that key.
 - During the computer's turn, fish can be picked, but keys that would move are ignored.
 - The computer swims its last fish out as soon as one move can do it.

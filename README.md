@@ -6,7 +6,7 @@ A hunting game for the terminal. Twelve sawfish try to get upstream past a spino
     tmp/main              # needs a terminal of at least 80 by 24
     tmp/main --seed 3     # repeats the same start, and the same replies to the same moves
 
-On the menu, `s` starts as the spinosaurus, `f` starts as the fish, and `1` to `3` set the computer's level. `?` shows the rules and `q` quits.
+On the menu, `s` starts as the spinosaurus, `f` starts as the fish, and `1` to `3` set the computer's level. `?` shows the rules and `q` quits. On every screen, a capital does what its small letter does, so Caps Lock can stay on.
 
 ## How to play
 
@@ -59,7 +59,7 @@ These hold for every position and every move. Unless it says so, a proof doesn't
 - Picking fish, dropping them, or swimming with none picked never uses up the turn.
 - You never make a stroke that wasn't being previewed. Confirming one gives exactly the previewed position, and never panics.
 
-The compiler also checks that only `main` draws from the system's random numbers.
+The compiler also checks that only `main` draws from the system's random numbers, and that every key is listened for through the one module that ignores case.
 
 ## What's checked as it runs
 
@@ -70,6 +70,7 @@ The program panics if the computer is asked to move out of turn, or the sides ar
 The proofs stop at the actions, such as "swim upstream", and at the position that they lead to.
 
 - Which key is which action, which fish your letters pick, and which squares lie between a line's two ends.
+- That a capital does what its small letter does. Tests try the whole alphabet on every screen.
 - That the screen shows the true position, marks, scores and winner, and that a notice gives the right reason. Tests type whole matches and read the screen after every turn. One script plays a turn in the built program.
 - That `--seed` repeats a match, and that the hunter's lane varies between matches.
 - How well the computer plays, and how far each level looks ahead. It's proved to score swimming its last fish out above leaving any in the river, but that it then does so is only tested.

@@ -3,6 +3,7 @@ import extra/term_ui as ui
 import extra/tui { Key, Style }
 import ./board { Scene }
 import ./game { Side }
+import ./keys
 import ./play { Play }
 import ./report { letter }
 import ./river { Direction }
@@ -53,7 +54,7 @@ pub fn show(edit play: Play) {
     :hunter => hunter_keys(edit play)
   }
 
-  if ui.is_pressed(:escape) { play.cancel() }
+  if keys.is_pressed(:escape) { play.cancel() }
   if play.contest.to_move() == :computer and ui.after("computer", computer_pause) {
     play.move_computer()
   }
@@ -121,25 +122,23 @@ fn prompt(play: Play) -> Str {
 
 fn shoal_keys(edit play: Play) {
   for id in 0..shoal.size {
-    if ui.is_pressed(:char(letter(id).lower_ascii())) or ui.is_pressed(:char(letter(id))) {
-      play.pick(id)
-    }
+    if keys.is_pressed(:char(letter(id).lower_ascii())) { play.pick(id) }
   }
 
   for (key, _, swim) in arrows {
-    if ui.is_pressed(key) { play.swim(swim) }
+    if keys.is_pressed(key) { play.swim(swim) }
   }
 
-  if ui.is_pressed(:char('r')) { play.swim(:ride) }
-  if ui.is_pressed(:char(' ')) { play.wait() }
+  if keys.is_pressed(:char('r')) { play.swim(:ride) }
+  if keys.is_pressed(:char(' ')) { play.wait() }
 }
 
 fn hunter_keys(edit play: Play) {
   for (key, direction, _) in arrows {
-    if ui.is_pressed(key) { play.steer(direction) }
+    if keys.is_pressed(key) { play.steer(direction) }
   }
 
-  if ui.is_pressed(:char('l')) { play.try_stroke(:lunge) }
-  if ui.is_pressed(:char('t')) { play.try_stroke(:thrash) }
-  if ui.is_pressed(:enter) { play.confirm() }
+  if keys.is_pressed(:char('l')) { play.try_stroke(:lunge) }
+  if keys.is_pressed(:char('t')) { play.try_stroke(:thrash) }
+  if keys.is_pressed(:enter) { play.confirm() }
 }

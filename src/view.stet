@@ -5,6 +5,7 @@ import ./app { App }
 import ./board
 import ./computer { Level }
 import ./contest { Contest, Outcome, Player }
+import ./keys
 import ./pages
 import ./play_view
 
@@ -27,7 +28,7 @@ pub fn show(edit app: App) {
     }
   })
 
-  if ui.is_pressed(:char('q')) {
+  if keys.is_pressed(:char('q')) {
     if app.is_mid_match() { app.is_confirming_quit = true } else { ui.quit() }
   }
 
@@ -35,19 +36,19 @@ pub fn show(edit app: App) {
 }
 
 fn screen(edit app: App) {
-  if ui.is_pressed(:char('?')) { app.shows_rules = not app.shows_rules }
+  if keys.is_pressed(:char('?')) { app.shows_rules = not app.shows_rules }
 
   if app.shows_rules {
     pages.how_to_play()
-    if ui.is_pressed(:escape) { app.shows_rules = false }
+    if keys.is_pressed(:escape) { app.shows_rules = false }
   } else if edit app.play is some(play) {
     play_view.show(edit play)
     if play.contest.can_swap() {
       scores(play.contest, "The first game is over. Press s to swap sides.")
-      if ui.is_pressed(:char('s')) { play.swap_sides() }
+      if keys.is_pressed(:char('s')) { play.swap_sides() }
     } else if play.contest.outcome() is some(outcome) {
       scores(play.contest, "{verdict(outcome)} Press n for a new one, or q to quit.")
-      if ui.is_pressed(:char('n')) { app.play = none }
+      if keys.is_pressed(:char('n')) { app.play = none }
     }
   } else {
     menu(edit app)
@@ -57,11 +58,11 @@ fn screen(edit app: App) {
 fn menu(edit app: App) {
   pages.menu(app.level)
   for at, digit in "123".char_list() {
-    if ui.is_pressed(:char(digit)) { app.level = Level.all[at] }
+    if keys.is_pressed(:char(digit)) { app.level = Level.all[at] }
   }
 
-  if ui.is_pressed(:char('s')) { app.start(:hunter) }
-  if ui.is_pressed(:char('f')) { app.start(:shoal) }
+  if keys.is_pressed(:char('s')) { app.start(:hunter) }
+  if keys.is_pressed(:char('f')) { app.start(:shoal) }
 }
 
 // The keys that leave this aren't used in play, so one that's held down can't skip the result.
@@ -82,8 +83,8 @@ fn scores(contest: Contest, headline: Str) {
 
 fn quit_dialog(edit app: App) {
   ui.dialog("quit", "Give up this match?", () => {
-    if ui.is_pressed(:char('y'), help: "quit") { ui.quit() }
-    if ui.is_pressed(:char('n'), help: "keep playing") or ui.is_pressed(:escape) {
+    if keys.is_pressed(:char('y'), help: "quit") { ui.quit() }
+    if keys.is_pressed(:char('n'), help: "keep playing") or keys.is_pressed(:escape) {
       app.is_confirming_quit = false
     }
 
