@@ -113,6 +113,6 @@ test "keys do the same whether they arrive together or one at a time" {
 test "a capital that arrives with Esc does what its small letter does" {
   run_as_written()
   letter = "{each("abcdefghijklmnopqrstuvwxyz".char_list())}"
-  expect screen_after("f", ["a", "\x1b{letter.upper_ascii()}", "c"])
-    == screen_after("f", ["a", "\x1b{letter}", "c"])
+  expect screen_after("f", ["a", "\x1b{letter.upper_ascii()}", "c", "\x1b[C"])
+    == screen_after("f", ["a", "\x1b{letter}", "c", "\x1b[C"])
 }
