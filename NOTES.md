@@ -32,6 +32,7 @@ SPEC.md is a short brief. These are the readings that were chosen where it could
 - Picked fish stay picked for as long as they're a line. Esc drops them, or a previewed stroke.
 - The help lines show small letters.
 - Alt and a key acts as Esc and then that key.
+- Bytes that spell one of the terminal's own sequences are read as that, and not as letters. So Esc, `O` and `A` within 50 ms are the Up arrow, and Esc, `P` and a digit begin a reply. The game doesn't use O or P.
 - During the computer's turn, fish can be picked, but keys that would move are ignored.
 - The computer swims its last fish out as soon as one move can do it.
 - A `!` goes by the jaw's reach alone, so it shows even where another fish would block that stroke.

@@ -4,6 +4,11 @@ import extra/tui { Key }
 
 // Give a letter in its small form, which is the one that `ui.key_help` lists.
 pub fn is_pressed(key: Key, help: Str = "") -> Bool {
-  ui.is_pressed(key, help: help)
-    or (key is :char(small) and small is 'a'..='z' and ui.is_pressed(:char(small.upper_ascii())))
+  ui.is_pressed(key, help: help) or match key {
+    :char(letter) if letter is 'a'..='z' => ui.is_pressed(:char(letter.upper_ascii()))
+
+    // Esc and a capital O arrive as Alt-O, even with `uses_alt` off. The game has no use for the O.
+    :escape => ui.is_pressed(:char('O'), mods: :alt)
+    else => false
+  }
 }
