@@ -14,7 +14,7 @@ The river is 11 squares long and 7 wide, and upstream is to the right. In each t
 
 **The shoal** moves one fish, or one straight line of touching fish, by a square. Type a fish's letter, or the letters at both ends of a line, and then an arrow. Space waits. If one of those fish is in the wake (`~`), `r` rides them all three squares upstream, through clear water. A fish that leaves by the right edge is safe. `!` marks the squares that the jaw threatens.
 
-**The hunter** steers with the arrows. The way that it faces paddles a square, the opposite way backs up, and the other two turn it about its sail. It can't turn twice running. `l` lunges two squares and `t` thrashes in place. The first press shows what a stroke would do, and a second press, or Enter, makes it. A fish is caught only where the jaw lands. One that would be left under the sail or the tail blocks the stroke.
+**The hunter** steers with the arrows. The way that it faces paddles a square, the opposite way backs up, and the other two turn it about its sail. It can't turn twice running. `l` lunges two squares and `t` thrashes in place. The first press shows what a stroke would do, and a second press, or Enter, makes it. A fish is caught only where the jaw lands. One that would be left under the sail or the tail blocks the stroke. The jaw can't reach the river's four corners, but a fish that hides in one doesn't get through.
 
 **Every stroke moves the water** like this, from where the hunter lay before it:
 
@@ -41,6 +41,7 @@ These hold for every position and every move. Unless it says so, a proof doesn't
 - Its jaw, body and wake, and the flow around it, are as in the diagram above, whichever way it faces.
 - Each stroke takes it where "How to play" says, and all of it stays in the river.
 - It never turns twice running.
+- Its sail starts off the river's outermost squares, and no stroke takes it onto one. So its jaw never reaches a corner.
 
 **A game**
 - It starts with twelve fish at the downstream end, the hunter facing them, and 40 turns to go.

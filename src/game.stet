@@ -152,3 +152,19 @@ pub proof fn jammed_fish_stay_put(game: Game, stroke: Stroke, one: FishId, other
     game.after(:stroke(stroke)).shoal.fish[one] == :swimming(here)
   }
 }
+
+spec fn is_off_the_edge(square: Square) -> Bool {
+  1 <= square.column <= 9 and 1 <= square.lane <= 5
+}
+
+// The sail starts off the river's edge and stays off it, so the jaw never reaches a corner.
+pub proof fn jaw_never_reaches_a_corner(lane: StartingLane, game: Game, move: Move) {
+  claim is_off_the_edge(Game.new(lane).hunter.sail)
+  claim if is_off_the_edge(game.hunter.sail) and game.allows(move) {
+    is_off_the_edge(game.after(move).hunter.sail)
+  }
+
+  claim if is_off_the_edge(game.hunter.sail) {
+    not (game.hunter.jaw().column is 0 | 10 and game.hunter.jaw().lane is 0 | 6)
+  }
+}
