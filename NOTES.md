@@ -34,4 +34,5 @@ There are none.
 - During the computer's turn, fish can be picked, but keys that would move are ignored.
 - The computer swims its last fish out as soon as one move can do it.
 - A `!` goes by the jaw's reach alone, so it shows even where another fish would block that stroke. The marks are hidden for the quarter of a second in which a move glides.
+- The news shows the last two moves, or only the last once the game is over.
 - Quitting in the middle of a match asks first. Nothing is saved.

@@ -59,6 +59,7 @@ These hold for every position and every move. Unless it says so, a proof doesn't
 - Your swim moves every fish that's picked, and no other.
 - Picking fish, dropping them, or swimming with none picked never uses up the turn.
 - You never make a stroke that wasn't being previewed. Confirming one gives exactly the previewed position, and never panics.
+- A preview and the news of that stroke get the same words, worked out from the real positions before and after it.
 
 The compiler also checks that only `main` draws from the system's random numbers, and that every key is listened for through the one module that ignores case.
 
@@ -73,6 +74,7 @@ The proofs stop at the actions, such as "swim upstream", and at the position tha
 - Which key is which action, which fish your letters pick, and which squares lie between a line's two ends.
 - That a capital does what its small letter does. Tests try the whole alphabet on every screen.
 - That the screen shows the true position, marks, scores and winner, and that a notice gives the right reason. Tests type whole matches and read the screen after every turn. One script plays a turn in the built program.
+- That a stroke's words name the right fish and what happens to them, and fit on the screen. Tests preview and make every legal stroke in whole games.
 - That `--seed` repeats a match, and that the hunter's lane varies between matches.
 - How well the computer plays, and how far each level looks ahead. It's proved to score swimming its last fish out above leaving any in the river, but that it then does so is only tested.
 - That nothing else panics.

@@ -48,6 +48,13 @@ pub type Play {
     }
   }
 
+  // The news of a stroke that the player has made is in the words of its preview.
+  claim every method except [make, move_computer, swap_sides] {
+    if old @preview is some(shown) and @contest != old @contest {
+      @news.last() == report.describe(old @contest.game, :stroke(shown.stroke), shown.game)
+    }
+  }
+
   // Only asking for a move uses up a turn. A pick, Esc or the end of a glide doesn't.
   claim every method except [
     make,

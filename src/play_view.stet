@@ -97,6 +97,12 @@ fn scene(play: Play) -> Scene {
 }
 
 fn news(play: Play) {
+  // A preview is worded just as the news will word that stroke.
+  claim if play.preview is some(shown) {
+    words = report.describe(play.contest.game, :stroke(shown.stroke), shown.game)
+    ui.text("Preview: {words}") called
+  }
+
   if play.preview is some(preview) {
     outcome = report.describe(play.contest.game, :stroke(preview.stroke), preview.game)
     ui.text("Preview: {outcome}", style: Style { color: :cyan })

@@ -65,6 +65,9 @@ fn swim_text(letters: [Text], swim: Swim) -> Text {
 }
 
 pub fn describe(before: Game, move: Move, after: Game) -> Text {
+  // The words are only ever about a legal move, and the position that it really leads to.
+  proved require before.allows(move) and after == before.after(move)
+
   var text: Text = match move {
     :wait => "The shoal waits."
     :swim(line, swim) => swim_text(letters_where(before, (_, at) => line.has(at)), swim)
