@@ -60,6 +60,7 @@ These hold for every position and every move. Unless it says so, a proof doesn't
 - Picking fish, dropping them, or swimming with none picked never uses up the turn.
 - You never make a stroke that wasn't being previewed. Confirming one gives exactly the previewed position, and never panics.
 - A preview and the news of that stroke get the same words, worked out from the real positions before and after it.
+- While your shoal chooses its move, no pick or notice switches off the `!` marks. Drawing them is only tested.
 
 The compiler also checks that only `main` draws from the system's random numbers, and that every key is listened for through the one module that ignores case.
 
@@ -75,6 +76,7 @@ The proofs stop at the actions, such as "swim upstream", and at the position tha
 - That a capital does what its small letter does. Tests try the whole alphabet on every screen.
 - That the screen shows the true position, marks, scores and winner, and that a notice gives the right reason. Tests type whole matches and read the screen after every turn. One script plays a turn in the built program.
 - That a stroke's words name the right fish and what happens to them, and fit on the screen. Tests preview and make every legal stroke in whole games.
+- That the `!` marks appear on the right squares once a move has glided to rest. Tests read them after each pick in whole games.
 - That `--seed` repeats a match, and that the hunter's lane varies between matches.
 - How well the computer plays, and how far each level looks ahead. It's proved to score swimming its last fish out above leaving any in the river, but that it then does so is only tested.
 - That nothing else panics.

@@ -41,6 +41,9 @@ pub data Scene {
 }
 
 pub fn draw(edit frame: Frame, scene: Scene) {
+  // Only a glide holds back marks that were asked for.
+  claim if scene.shows_danger and scene.glide is none { draw_danger(scene: scene) called }
+
   draw_edges(edit frame)
   for lane in 0..lanes {
     for column in 0..columns { draw_water(edit frame, scene, Square { column, lane }) }

@@ -1,6 +1,7 @@
 import random
 import ./computer
 import ./game { Move, StartingLane }
+import ./marks { jaw_reach, marked_squares }
 
 fn opening() -> Scene {
   game = Game.new(3)
@@ -64,22 +65,9 @@ test "all through a game, the marks go by the jaw's reach alone" (lane: Starting
     game = game.after(computer.choose(game, :easy, edit rng))
     if game.is_over() or game.to_move is :shoal { continue }
 
-    var reach = Set<Square>(), frame = Frame.new((width, height))
-    for stroke in Stroke.all {
-      moved = game.hunter.after(stroke) else continue
-      is_second_turn = game.hunter.has_just_turned and moved.facing != game.hunter.facing
-      if not is_second_turn and stroke is not :thrash | :back { reach.add(moved.jaw()) }
-    }
-
+    var frame = Frame.new((width, height))
     draw(edit frame, Scene { game, flow_of: game.hunter, shows_danger: true })
-    var marked = Set<Square>()
-    for row, line in frame.text().lines() {
-      for at, char in line.char_list() {
-        if char == '!' { marked.add(Square { column: at / 7, lane: (row - 1) / 2 }) }
-      }
-    }
-
-    expect marked == reach
+    expect marked_squares(frame.text().lines()) == jaw_reach(game)
   }
 }
 

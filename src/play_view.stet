@@ -86,6 +86,11 @@ fn target(play: Play) -> Text {
 }
 
 fn scene(play: Play) -> Scene {
+  // While the shoal chooses, it gets the real position with its marks, whatever else is going on.
+  claim if play.contest.human_side is :shoal and play.contest.to_move() == :human {
+    result.shows_danger and result.game == play.contest.game and result.glide == play.glide
+  }
+
   game = play.contest.game
   Scene {
     game: play.preview?.game else game,

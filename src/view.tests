@@ -3,6 +3,7 @@ import ./computer
 import ./game { Game, Move, Side }
 import ./glide
 import ./hunter { Stroke }
+import ./marks { jaw_reach, marked_squares }
 import ./play_view { computer_pause }
 import ./report
 import ./river { Direction, Square }
@@ -578,4 +579,57 @@ test "a stroke through a crowd of waiting fish is put in the right words" {
   }
 
   expect said.contains("are pushed") and said.contains("are pulled")
+}
+
+fn Screen.marks(self) -> Set<Square> { marked_squares(@text.lines()[2..18]) }
+
+test "the same four squares stay marked as a line is picked" {
+  var seen = screen_after(["f"])
+  marked = seen.marks()
+  expect marked.size == 4
+  for key in ["a", "c"] {
+    seen.press(key)
+    expect seen.marks() == marked
+  }
+}
+
+// Plays the shoal to the end of the game. In each turn it picks fish and lines, drops them, reads
+// the rules and has moves refused, and the marks have to be right after every key.
+fn Screen.swim_checking_marks(edit self, seed: u64) {
+  var rng = random.new(seed)
+  @settle()
+  while not @contest().game.is_over() {
+    game = @contest().game
+    expect @marks() == jaw_reach(game)
+    var letters = "abcdefghijkl".char_list().map(letter => "{letter}")
+    rng.shuffle(edit letters)
+    for keys in letters + ["??", "qn", "\x1b", "r"] {
+      @press(keys)
+      expect @marks() == jaw_reach(game)
+    }
+
+    // All but the last of a move's keys pick its fish.
+    move = computer.choose(game, :easy, edit rng)
+    typed = keys_for(game, move)
+    picks = if move is :wait { 0 } else { 2 }
+    @press(typed[..picks])
+    expect @marks() == jaw_reach(game)
+    @take_turn(typed[picks..])
+  }
+}
+
+test "all through a game, the marks show while the shoal chooses, whatever is picked" (seed: u64) {
+  set_time_limit(120s)
+  var seen = Screen.new(seed)
+  seen.press("1f")
+  seen.swim_checking_marks(seed)
+}
+
+test "the marks show in the second game too, and at every level" {
+  set_time_limit(120s)
+  var seen = Screen.new()
+  seen.press(each("1s", "2s", "3s"))
+  seen.press_until("tt", "Press s to swap sides.")
+  seen.press("s")
+  seen.swim_checking_marks(1)
 }
