@@ -348,6 +348,17 @@ test "a whole match with Caps Lock on looks the same as one without" {
   }
 }
 
+test "with Caps Lock on, the help lines still show small letters" {
+  (typed, help) = each(
+    ("1", "? rules   q quit"),
+    ("F", "a-l pick   arrows swim   r ride the wake   Space wait   ? rules   q quit"),
+    ("S", "arrows steer   l lunge   t thrash   Enter confirm   ? rules   q quit"),
+    ("FQ", "│ y quit  n keep playing    "),
+  )
+
+  expect screen_after([typed]).text.contains(help)
+}
+
 const alphabet = "abcdefghijklmnopqrstuvwxyz"
 
 type Place =
