@@ -13,7 +13,7 @@ There are none.
 7. The match is fair: both games start alike, the computer plays by my rules, every game ends, and whoever got more fish through wins.
 8. The hunter never turns twice running.
 9. The computer plays at the chosen level, and a seed repeats the same start and the same replies to the same moves.
-10. Typing any of my letters as capitals never changes what happens, on any screen.
+10. Typing any of my letters as capitals never changes what happens, on any screen. The one exception is the terminal's own sequences, below.
 11. What a preview says of a stroke is what the news says once I've made it, and is what the stroke does.
 12. The `!` marks show while the shoal chooses its move, whatever is picked.
 
