@@ -4,7 +4,7 @@
 There are none.
 
 ## Rules that must always hold
-1. Caught, escaped and swimming fish always total twelve, and a fish that's caught or has escaped stays so.
+1. Caught, escaped and swimming fish always total twelve, and a fish that's caught or has escaped stays so, unless that move is taken back.
 2. A fish is caught only in the jaw square, which is where the jaw lands, and not where it starts or passes.
 3. All displacement is worked out from the position before the stroke, so it never matters which fish is looked at first. There are no chains: the water carries a fish only to a square that was empty before the stroke.
 4. Two fish pushed toward one square both stay put. That means any two that a stroke's water sends there. Only the wake does so, and there's no bow wave.
@@ -16,6 +16,10 @@ There are none.
 10. Typing any of my letters as capitals never changes what happens, on any screen. The one exception is the terminal's own sequences, below.
 11. What a preview says of a stroke is what the news says once I've made it, and is what the stroke does.
 12. The `!` marks show while the shoal chooses its move, whatever is picked.
+13. However I take back, look back, quit and continue, the match is exactly what playing only my remaining moves straight through would have given, except for the take-back count.
+14. Looking back never changes the match or its file.
+15. No saved file, whatever it holds, crashes the game or opens a position that legal play can't reach.
+16. A file that holds an unfinished match, or can't be read, is replaced by a new match only after I answer `y`.
 
 ## Other rules
 - The fish start in the two downstream columns, on every lane but the middle one. The hunter starts facing them, with its sail in the eighth column, in a lane that's drawn once for the match and is never along a bank.
@@ -26,7 +30,7 @@ There are none.
 - A line runs along or across the river, never diagonally. It may be any length, or part of a longer line, and one blocked fish holds up all of it.
 - A ride is a move that the shoal chooses. It's always three squares, unless it leaves the river sooner.
 - The water never carries a fish out of the river, even at the upstream end.
-- A refused move says why, and doesn't use up the turn. A move that's made can't be undone.
+- A refused move says why, and doesn't use up the turn.
 - Picked fish stay picked for as long as they're a line. Esc drops them, or a previewed stroke.
 - The help lines show small letters.
 - Alt and a key acts as Esc and then that key.
@@ -35,4 +39,12 @@ There are none.
 - The computer swims its last fish out as soon as one move can do it.
 - A `!` goes by the jaw's reach alone, so it shows even where another fish would block that stroke. The marks are hidden for the quarter of a second in which a move glides.
 - The news shows the last two moves, or only the last once the game is over.
-- Quitting in the middle of a match asks first. Nothing is saved.
+- Each `u` that works counts as one move taken back, with or without a reply. "Nothing to take back." leaves a pick or a preview as it was.
+- Looking back draws each board as play did, so it has the `!` marks in the game where I led the shoal.
+- Like the other keys of play, `u` and `v` do nothing behind the rules page or a question.
+- A saved match is legally played only if each of the computer's moves is the one that its seed and level give.
+- The file is read when the menu opens, and again at `s`, `f` or `c`, in case another copy has saved since.
+- A match is unfinished until its second game is over. A finished one is replaced without asking.
+- Continuing and quitting don't write the file.
+- With no home folder and no `--save`, there's no saved match, and every save fails.
+- "Not saved" shows on every screen, even the menu, which offers what the file really holds. Quitting a finished match never asks.
