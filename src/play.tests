@@ -1,3 +1,6 @@
+import codec
+import sha256
+
 fn as_hunter() -> Play {
   var play = Play.new(:hunter, :easy, 1)
   play.move_computer()
@@ -133,4 +136,27 @@ test "nothing stays picked after the swap" {
   )
   play.swap_sides()
   expect play.selection.ids.is_empty() and play.glide is none
+}
+
+// A digest of all the computer's moves in a match against a player who only waits and thrashes.
+fn replies_digest(level: Level) -> Text {
+  var play = Play.new(:shoal, level, 3), said = ""
+  while play.contest.outcome() is none {
+    if play.contest.can_swap() { play.swap_sides() }
+    play.wait()
+    play.try_stroke(:thrash)
+    play.confirm()
+    if play.contest.to_move() == :computer {
+      play.move_computer()
+      said.add(play.news.last() else panic("the computer has moved"))
+    }
+  }
+
+  codec.hex(sha256.sha256(said)[..8])
+}
+
+// A saved match only opens if the computer would still make the same moves.
+test "the computer's play for a seed is the same as in earlier versions" {
+  expect Level.all.map(replies_digest)
+    == ["91bfec3a26c84922", "119fd086028c200c", "4ad99abe273dd517"]
 }
