@@ -19,12 +19,12 @@ pub fn App.new(seed: u64) -> App { App { rng: random.new(seed) } }
 pub fn App.start(edit self, side: Side) {
   // The match has the side and the level that the player chose.
   claim @play is some(started)
-    and started.contest.human_side == side
-    and started.level == old @level
+    and started.contest().human_side == side
+    and started.level() == old @level
 
   @play = Play.new(side, @level, @rng.next())
 }
 
 pub fn App.is_mid_match(self) -> Bool {
-  @play is some(current) and current.contest.outcome() is none
+  @play is some(current) and current.contest().outcome() is none
 }

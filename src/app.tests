@@ -3,7 +3,7 @@ fn starting_lanes(start_match: fn(u64) -> Play?) -> List<Int> {
   var lanes = Set<Int>()
   for number in 0..60 {
     play = start_match(u64(number)) else panic("the match didn't start")
-    lanes.add(play.contest.game.hunter.sail.lane)
+    lanes.add(play.contest().game.hunter.sail.lane)
   }
 
   lanes.keys().sorted()

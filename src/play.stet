@@ -1,9 +1,9 @@
 // A match in progress, as the player handles it. This module knows nothing about the screen.
-import random
 import ./computer { Level }
 import ./contest { Contest }
 import ./game { Game, Move, Refusal, Side }
 import ./glide { Glide }
+import ./history { History, Setup }
 import ./hunter { Stroke }
 import ./report
 import ./river { Direction, left_of, right_of }
@@ -15,43 +15,40 @@ import ./swim { Swim, SwimRefusal, swim_refusal }
 pub data Preview { stroke: Stroke, game: Game }
 
 pub type Play {
-  pub readonly contest: Contest,
-  pub readonly level: Level,
+  pub readonly history: History,
   pub readonly selection: Selection,
   pub readonly preview: Preview? = none,
   pub readonly glide: Glide? = none,
 
-  // The last two moves, in words.
-  pub readonly news: List<Text> = [],
-
   // Why the player's last key did nothing.
   pub readonly notice: Text? = none,
-  rng: random.Rng,
 }
   // The level holds for both games.
-  claim every method { @level == old @level }
+  claim every method { @level() == old @level() }
 
   // Nothing but the swap restarts a game, and nobody gets two moves, or one that isn't allowed.
   claim every method except [swap_sides] {
-    @contest.is_same_round_as(old @contest) and is_at_most_a_move(old @contest.game, @contest.game)
+    @contest().is_same_round_as(old @contest())
+      and is_at_most_a_move(old @contest().game, @contest().game)
   }
 
   // The player can't move for the computer.
   claim every method except [make, move_computer, swap_sides] {
-    if old @contest.to_move() != :human { @contest == old @contest }
+    if old @contest().to_move() != :human { @contest() == old @contest() }
   }
 
   // The player never makes a stroke unseen, whichever action it comes by.
   claim every method except [make, move_computer, swap_sides] {
-    if @contest.human_side is :hunter and @contest != old @contest {
-      (old @preview)?.game == @contest.game
+    if @contest().human_side is :hunter and @contest() != old @contest() {
+      (old @preview)?.game == @contest().game
     }
   }
 
   // The news of a stroke that the player has made is in the words of its preview.
   claim every method except [make, move_computer, swap_sides] {
-    if old @preview is some(shown) and @contest != old @contest {
-      @news.last() == report.describe(old @contest.game, :stroke(shown.stroke), shown.game)
+    if old @preview is some(shown) and @contest() != old @contest() {
+      @history.news().last()
+        == report.describe(old @contest().game, :stroke(shown.stroke), shown.game)
     }
   }
 
@@ -65,13 +62,13 @@ pub type Play {
     try_stroke,
     steer,
     confirm,
-  ] { @contest == old @contest }
+  ] { @contest() == old @contest() }
 
   // A preview is never stale: it's what the player's stroke would do now.
   claim if @preview is some(shown) {
-    @contest.human_side is :hunter
-      and @contest.game.allows(:stroke(shown.stroke))
-      and shown.game == @contest.game.after(:stroke(shown.stroke))
+    @contest().human_side is :hunter
+      and @contest().game.allows(:stroke(shown.stroke))
+      and shown.game == @contest().game.after(:stroke(shown.stroke))
   }
 
 spec fn is_reached_by(move: Move, before: Game, after: Game) -> Bool {
@@ -83,27 +80,27 @@ spec fn is_at_most_a_move(before: Game, after: Game) -> Bool {
 }
 
 pub fn Play.new(side: Side, level: Level, seed: u64) -> Play {
-  claim any lane in 1..=5 { result.contest == Contest.new(side, lane) }
+  claim any lane in 1..=5 { result.contest() == Contest.new(side, lane) }
 
-  var rng = random.new(seed)
-  contest = Contest.new(side, 1 + rng.below(5))
-  Play { contest, level, selection: Selection.new(), rng }
+  Play { history: History.new(Setup { side, level, seed }), selection: Selection.new() }
 }
+
+pub fn Play.contest(self) -> Contest { @history.latest().contest }
+pub fn Play.level(self) -> Level { @history.setup.level }
 
 fn Play.is_turn_as(self, side: Side) -> Bool {
   claim result
-    == (not @contest.game.is_over()
-      and @contest.game.to_move == side
-      and @contest.human_side == side)
+    == (not @contest().game.is_over()
+      and @contest().game.to_move == side
+      and @contest().human_side == side)
 
-  @contest.to_move() == :human and @contest.human_side == side
+  @contest().to_move() == :human and @contest().human_side == side
 }
 
 fn Play.make(edit self, move: Move) {
-  before = @contest.game
-  @contest.play(move)
-  @selection.follow(@contest.game.shoal)
-  @news = @news.last_items(1) + [report.describe(before, move, @contest.game)]
+  before = @contest().game
+  @history.play(move)
+  @selection.follow(@contest().game.shoal)
 
   // A stroke that was previewed has been seen to move already.
   if @preview is none { @glide = Glide { from: before } }
@@ -114,8 +111,8 @@ fn Play.make(edit self, move: Move) {
 // This works during the computer's turn too, so that a quick player doesn't lose a line's first
 // end.
 pub fn Play.pick(edit self, id: FishId) {
-  if @contest.game.shoal.fish[id] is :swimming(_) {
-    @selection.pick(@contest.game.shoal, id)
+  if @contest().game.shoal.fish[id] is :swimming(_) {
+    @selection.pick(@contest().game.shoal, id)
     @notice = none
   } else {
     @notice = "Fish {report.letter(id)} has left the river."
@@ -125,21 +122,21 @@ pub fn Play.pick(edit self, id: FishId) {
 // If the move was allowed, it has been made. If not, the turn isn't used up, and a notice says why.
 spec fn Play.has_tried(self, move: Move, before: Game) -> Bool {
   if before.allows(move) {
-    is_reached_by(move, before, @contest.game) and @notice is none
+    is_reached_by(move, before, @contest().game) and @notice is none
   } else {
-    @contest.game == before and @notice is not none
+    @contest().game == before and @notice is not none
   }
 }
 
 pub fn Play.swim(edit self, swim: Swim) {
-  claim if old @is_turn_as(:shoal) and old @selection.line(@contest.game.shoal) is some(line) {
-    @has_tried(:swim(line, swim), old @contest.game)
+  claim if old @is_turn_as(:shoal) and old @selection.line(@contest().game.shoal) is some(line) {
+    @has_tried(:swim(line, swim), old @contest().game)
   } else {
-    @contest == old @contest
+    @contest() == old @contest()
   }
 
   if not @is_turn_as(:shoal) { return }
-  line = @selection.line(@contest.game.shoal) else {
+  line = @selection.line(@contest().game.shoal) else {
     @notice = "Pick a fish first, by its letter."
     return
   }
@@ -155,16 +152,16 @@ pub fn Play.swim(edit self, swim: Swim) {
 }
 
 pub fn Play.can_ride(self) -> Bool {
-  game = @contest.game
+  game = @contest().game
   line = @selection.line(game.shoal) else return false
   swim_refusal(game.shoal, game.hunter, line, :ride) is none
 }
 
 pub fn Play.wait(edit self) {
   claim if old @is_turn_as(:shoal) {
-    @has_tried(:wait, old @contest.game)
+    @has_tried(:wait, old @contest().game)
   } else {
-    @contest == old @contest
+    @contest() == old @contest()
   }
 
   if not @is_turn_as(:shoal) { return }
@@ -176,20 +173,20 @@ pub fn Play.wait(edit self) {
 pub fn Play.try_stroke(edit self, stroke: Stroke) {
   // The first press never moves. It shows the stroke, or says why that's refused.
   claim if old @is_turn_as(:hunter) and (old @preview)?.stroke != stroke {
-    @contest == old @contest
-      and if @contest.game.allows(:stroke(stroke)) {
+    @contest() == old @contest()
+      and if @contest().game.allows(:stroke(stroke)) {
         @preview?.stroke == stroke
       } else {
         @preview is none and @notice is not none
       }
   }
 
-  claim if (old @preview)?.stroke == stroke { @has_tried(:stroke(stroke), old @contest.game) }
+  claim if (old @preview)?.stroke == stroke { @has_tried(:stroke(stroke), old @contest().game) }
 
   if not @is_turn_as(:hunter) { return }
   if @preview?.stroke == stroke { return @confirm() }
   @cancel()
-  game = @contest.game.after(:stroke(stroke)) catch e {
+  game = @contest().game.after(:stroke(stroke)) catch e {
     match e {
       Refusal(refusal) => @notice = report.refusal_text(refusal)
       SwimRefusal(_) => panic("a stroke isn't a swim")
@@ -199,12 +196,12 @@ pub fn Play.try_stroke(edit self, stroke: Stroke) {
   }
 
   @preview = Preview { stroke, game }
-  @glide = Glide { from: @contest.game }
+  @glide = Glide { from: @contest().game }
 }
 
 // Tries the stroke that heads the way that an arrow key points.
 pub fn Play.steer(edit self, direction: Direction) {
-  facing = @contest.game.hunter.facing
+  facing = @contest().game.hunter.facing
   @try_stroke(match direction {
     _ if direction == facing => :paddle
     _ if direction == left_of(facing) => :turn_left
@@ -215,7 +212,7 @@ pub fn Play.steer(edit self, direction: Direction) {
 
 pub fn Play.confirm(edit self) {
   claim never panics
-  claim @contest.game == ((old @preview)?.game else old @contest.game)
+  claim @contest().game == ((old @preview)?.game else old @contest().game)
   claim if old @preview is not none { @notice is none }
 
   stroke = @preview?.stroke else return
@@ -234,21 +231,24 @@ pub fn Play.advance_glide(edit self) {
 }
 
 pub fn Play.move_computer(edit self) {
-  require @contest.to_move() == :computer
+  require @contest().to_move() == :computer
 
   // The computer chooses in the real position, at the match's level.
-  claim before computer.choose(game, level, _) { game == old @contest.game and level == old @level }
-  claim @contest.game != old @contest.game
+  claim before computer.choose(game, level, _) {
+    game == old @contest().game and level == old @level()
+  }
 
-  move = computer.choose(@contest.game, @level, edit @rng)
-  @make(move) catch _ { panic("the computer only considers legal moves") }
+  claim @contest().game != old @contest().game
+
+  @glide = Glide { from: @contest().game }
+  @history.reply()
+  @selection.follow(@contest().game.shoal)
+  @notice = none
 }
 
 pub fn Play.swap_sides(edit self) {
-  claim @contest.is_rematch_of(old @contest)
+  claim @contest().is_rematch_of(old @contest())
 
-  // allow(slow-guard): it counts twelve fish, once in a match.
-  @contest.swap_sides()
+  @history.swap_sides()
   @cancel()
-  @news.clear()
 }

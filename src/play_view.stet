@@ -38,7 +38,7 @@ pub fn show(edit play: Play) {
   ui.canvas(height: :fixed(board.height), (edit frame) => board.draw(edit frame, scene(play)))
   news(play)
   if play.glide is not none and ui.every("glide", frame_time) { play.advance_glide() }
-  if play.contest.game.is_over() { return }
+  if play.contest().game.is_over() { return }
 
   ui.spacer()
   if play.notice is some(notice) {
@@ -47,23 +47,24 @@ pub fn show(edit play: Play) {
     ui.label(prompt(play), style: Style { bold: true })
   }
 
-  ui.label(key_help(play.contest.human_side), style: Style { dim: true })
+  ui.label(key_help(play.contest().human_side), style: Style { dim: true })
 
-  match play.contest.human_side {
+  match play.contest().human_side {
     :shoal => shoal_keys(edit play)
     :hunter => hunter_keys(edit play)
   }
 
   if keys.is_pressed(:escape) { play.cancel() }
-  if play.contest.to_move() == :computer and ui.after("computer", computer_pause) {
+  if play.contest().to_move() == :computer and ui.after("computer", computer_pause) {
     play.move_computer()
   }
 }
 
 fn header(play: Play) {
-  game = play.contest.game
+  game = play.contest().game
   ui.row(() => {
-    title = "Game {play.contest.game_number()} of 2: you are {side_name(play.contest.human_side)}"
+    title =
+      "Game {play.contest().game_number()} of 2: you are {side_name(play.contest().human_side)}"
     ui.label(title, style: Style { bold: true })
     ui.spacer()
     style = Style { color: if game.turns_left <= warning_turns { :red } else { :usual } }
@@ -80,48 +81,48 @@ fn header(play: Play) {
 
 // In the second game, this is the number to beat.
 fn target(play: Play) -> Text {
-  is_hunting = play.contest.human_side is :hunter
-  first = play.contest.shoal_of(if is_hunting { :human } else { :computer }) else return ""
+  is_hunting = play.contest().human_side is :hunter
+  first = play.contest().shoal_of(if is_hunting { :human } else { :computer }) else return ""
   "{if is_hunting { "You" } else { "The computer" }} got {first.escaped()} through"
 }
 
 fn scene(play: Play) -> Scene {
   // While the shoal chooses, it gets the real position with its marks, whatever else is going on.
-  claim if play.contest.human_side is :shoal and play.contest.to_move() == :human {
-    result.shows_danger and result.game == play.contest.game and result.glide == play.glide
+  claim if play.contest().human_side is :shoal and play.contest().to_move() == :human {
+    result.shows_danger and result.game == play.contest().game and result.glide == play.glide
   }
 
-  game = play.contest.game
+  game = play.contest().game
   Scene {
     game: play.preview?.game else game,
     flow_of: (play.glide?.from else game).hunter,
     glide: play.glide,
     selected: play.selection.ids,
-    shows_danger: play.contest.human_side is :shoal,
+    shows_danger: play.contest().human_side is :shoal,
   }
 }
 
 fn news(play: Play) {
   // A preview is worded just as the news will word that stroke.
   claim if play.preview is some(shown) {
-    words = report.describe(play.contest.game, :stroke(shown.stroke), shown.game)
+    words = report.describe(play.contest().game, :stroke(shown.stroke), shown.game)
     ui.text("Preview: {words}") called
   }
 
   if play.preview is some(preview) {
-    outcome = report.describe(play.contest.game, :stroke(preview.stroke), preview.game)
+    outcome = report.describe(play.contest().game, :stroke(preview.stroke), preview.game)
     ui.text("Preview: {outcome}", style: Style { color: :cyan })
   } else {
     // The scores need the room once the game is over.
-    for line in play.news.last_items(if play.contest.game.is_over() { 1 } else { 2 }) {
+    for line in play.history.news().last_items(if play.contest().game.is_over() { 1 } else { 2 }) {
       ui.text(line)
     }
   }
 }
 
 fn prompt(play: Play) -> Str {
-  if play.contest.to_move() == :computer { return "The computer is moving…" }
-  match play.contest.human_side {
+  if play.contest().to_move() == :computer { return "The computer is moving…" }
+  match play.contest().human_side {
     :hunter if play.preview is none => "Choose a stroke, to see what it would do."
     :hunter => "Press the same key again, or Enter, to make this stroke. Esc takes it back."
     :shoal if play.selection.ids.is_empty() =>

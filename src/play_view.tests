@@ -61,7 +61,7 @@ test "every frame of a game can be drawn, as fish glide out of the river" {
 
 test "the last move of a game glides to its end" {
   var play = Play.new(:shoal, :easy, 1), session = ui.Session.new((80, 24))
-  while not play.contest.game.is_over() {
+  while not play.contest().game.is_over() {
     play.wait()
     play.move_computer()
   }
@@ -76,14 +76,14 @@ test "the last move of a game glides to its end" {
 
 test "r rides exactly when the screen offers a ride" {
   var play = Play.new(:shoal, :easy, 1), session = ui.Session.new((80, 24)), rides = 0
-  while not play.contest.game.is_over() {
+  while not play.contest().game.is_over() {
     for key in "abcdefghijkl".chars {
       play.cancel()
       session.send_keys("{key}")
       is_offered = render(edit session, edit play).contains("Press r to ride")
       session.send_keys("r")
       _ = render(edit session, edit play)
-      expect is_offered == (play.contest.game.to_move is :hunter)
+      expect is_offered == (play.contest().game.to_move is :hunter)
       if is_offered {
         rides += 1
         break
@@ -91,7 +91,7 @@ test "r rides exactly when the screen offers a ride" {
     }
 
     play.wait()
-    if play.contest.to_move() == :computer { play.move_computer() }
+    if play.contest().to_move() == :computer { play.move_computer() }
   }
 
   expect rides > 0
@@ -111,7 +111,7 @@ test "a preview keeps the arrows from before the stroke, which are what moves th
   play.move_computer()
   play.try_stroke(:lunge)
   for _ in 0..glide.frames {
-    expect scene(play).flow_of == play.contest.game.hunter
+    expect scene(play).flow_of == play.contest().game.hunter
     play.advance_glide()
   }
 }

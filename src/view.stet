@@ -43,11 +43,11 @@ fn screen(edit app: App) {
     if keys.is_pressed(:escape) { app.shows_rules = false }
   } else if edit app.play is some(play) {
     play_view.show(edit play)
-    if play.contest.can_swap() {
-      scores(play.contest, "The first game is over. Press s to swap sides.")
+    if play.contest().can_swap() {
+      scores(play.contest(), "The first game is over. Press s to swap sides.")
       if keys.is_pressed(:char('s')) { play.swap_sides() }
-    } else if play.contest.outcome() is some(outcome) {
-      scores(play.contest, "{verdict(outcome)} Press n for a new one, or q to quit.")
+    } else if play.contest().outcome() is some(outcome) {
+      scores(play.contest(), "{verdict(outcome)} Press n for a new one, or q to quit.")
       if keys.is_pressed(:char('n')) { app.play = none }
     }
   } else {

@@ -44,7 +44,7 @@ fn Screen.press_until(edit self, keys: Str, text: Str) {
 test "a player who does nothing on either side loses the match" {
   var seen = Screen.new()
   seen.press("1f")
-  expect seen.app.play?.level == :easy and seen.text.contains("Game 1 of 2: you are the shoal")
+  expect seen.app.play?.level() == :easy and seen.text.contains("Game 1 of 2: you are the shoal")
   seen.press_until(" ", "Your shoal:        0 got through")
   seen.press("s")
   expect seen.text.contains("Game 2 of 2: you are the spinosaurus")
@@ -102,7 +102,7 @@ test "a match is played at the level that was chosen on the menu" {
     each(("", Level.normal), ("1", Level.easy), ("32", Level.normal), ("3", Level.hard))
   var seen = Screen.new()
   seen.press(keys + each("s", "f"))
-  expect seen.app.play?.level == level
+  expect seen.app.play?.level() == level
 }
 
 // The arrow keys, clockwise around the screen.
@@ -141,7 +141,7 @@ fn keys_for(game: Game, move: Move) -> Text {
   }
 }
 
-fn Screen.contest(self) -> Contest { @app.play?.contest else panic("it's on the menu") }
+fn Screen.contest(self) -> Contest { @app.play?.contest() else panic("it's on the menu") }
 
 // Lets the computer move if it's going to, and the pieces arrive.
 fn Screen.settle(edit self) {
@@ -401,7 +401,7 @@ fn screen_at(place: Place) -> Screen {
 
 fn Screen.expect_same_as(self, other: Screen) {
   expect @text == other.text and @highlighted == other.highlighted
-  expect @app.play?.contest == other.app.play?.contest
+  expect @app.play?.contest() == other.app.play?.contest()
     and @session.has_quit() == other.session.has_quit()
 }
 
