@@ -19,7 +19,11 @@ pub data Position {
   words: Text? = none,
 }
 
-pub type History { pub readonly setup: Setup, pub readonly positions: List<Position> }
+pub type History {
+  pub readonly setup: Setup,
+  pub readonly positions: List<Position>,
+  pub readonly taken_back: u32 = 0,
+}
   claim not @positions.is_empty()
 
 fn Setup.start(self) -> Position {
@@ -72,3 +76,17 @@ pub fn History.reply(edit self) {
 }
 
 pub fn History.swap_sides(edit self) { @positions.push(@latest().after_swap()) }
+
+// Returns to just before the player's last move of this game. Returns false if there's none.
+pub fn History.take_back(edit self) -> Bool {
+  game_number = @latest().contest.game_number()
+  at = @positions[..@positions.size - 1].find_last_where(position => {
+    position.contest.game_number() == game_number and position.contest.to_move() == :human
+  }) else return false
+
+  @positions.truncate(at + 1)
+
+  // Nobody can count this high by playing, but a saved file can say anything.
+  @taken_back = @taken_back.saturating_add(1)
+  true
+}

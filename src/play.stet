@@ -26,26 +26,28 @@ pub type Play {
   // The level holds for both games.
   claim every method { @level() == old @level() }
 
-  // Nothing but the swap restarts a game, and nobody gets two moves, or one that isn't allowed.
-  claim every method except [swap_sides] {
-    @contest().is_same_round_as(old @contest())
-      and is_at_most_a_move(old @contest().game, @contest().game)
+  // Nothing but the swap leads from one game to the other.
+  claim every method except [swap_sides] { @contest().is_same_round_as(old @contest()) }
+
+  // Nobody gets two moves, or one that isn't allowed.
+  claim every method except [swap_sides, take_back] {
+    is_at_most_a_move(old @contest().game, @contest().game)
   }
 
   // The player can't move for the computer.
-  claim every method except [make, move_computer, swap_sides] {
+  claim every method except [make, move_computer, swap_sides, take_back] {
     if old @contest().to_move() != :human { @contest() == old @contest() }
   }
 
   // The player never makes a stroke unseen, whichever action it comes by.
-  claim every method except [make, move_computer, swap_sides] {
+  claim every method except [make, move_computer, swap_sides, take_back] {
     if @contest().human_side is :hunter and @contest() != old @contest() {
       (old @preview)?.game == @contest().game
     }
   }
 
   // The news of a stroke that the player has made is in the words of its preview.
-  claim every method except [make, move_computer, swap_sides] {
+  claim every method except [make, move_computer, swap_sides, take_back] {
     if old @preview is some(shown) and @contest() != old @contest() {
       @history.news().last()
         == report.describe(old @contest().game, :stroke(shown.stroke), shown.game)
@@ -57,6 +59,7 @@ pub type Play {
     make,
     move_computer,
     swap_sides,
+    take_back,
     swim,
     wait,
     try_stroke,
@@ -251,4 +254,8 @@ pub fn Play.swap_sides(edit self) {
 
   @history.swap_sides()
   @cancel()
+}
+
+pub fn Play.take_back(edit self) {
+  if @history.take_back() { @cancel() } else { @notice = "Nothing to take back." }
 }

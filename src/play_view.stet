@@ -29,8 +29,8 @@ pub table side_name(side: Side) -> Str {
 }
 
 table key_help(side: Side) -> Str {
-  :shoal  => "a-l pick   arrows swim   r ride the wake   Space wait   ? rules   q quit"
-  :hunter => "arrows steer   l lunge   t thrash   Enter confirm   ? rules   q quit"
+  :shoal  => "a-l pick   arrows swim   r ride the wake   Space wait"
+  :hunter => "arrows steer   l lunge   t thrash   Enter confirm"
 }
 
 pub fn show(edit play: Play) {
@@ -38,6 +38,7 @@ pub fn show(edit play: Play) {
   ui.canvas(height: :fixed(board.height), (edit frame) => board.draw(edit frame, scene(play)))
   news(play)
   if play.glide is not none and ui.every("glide", frame_time) { play.advance_glide() }
+  if keys.is_pressed(:char('u')) { play.take_back() }
   if play.contest().game.is_over() { return }
 
   ui.spacer()
@@ -48,6 +49,7 @@ pub fn show(edit play: Play) {
   }
 
   ui.label(key_help(play.contest().human_side), style: Style { dim: true })
+  ui.label("u take back   ? rules   q quit", style: Style { dim: true })
 
   match play.contest().human_side {
     :shoal => shoal_keys(edit play)

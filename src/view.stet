@@ -4,12 +4,14 @@ import extra/tui { Style }
 import ./app { App }
 import ./board
 import ./computer { Level }
-import ./contest { Contest, Outcome, Player }
+import ./contest { Outcome, Player }
+import ./history { History }
 import ./keys
 import ./pages
 import ./play_view
 
 const screen_rows = 24
+const scores_border = Style { color: :yellow, bold: true }
 
 table verdict(outcome: Outcome) -> Str {
   :win  => "You win the match!"
@@ -44,10 +46,10 @@ fn screen(edit app: App) {
   } else if edit app.play is some(play) {
     play_view.show(edit play)
     if play.contest().can_swap() {
-      scores(play.contest(), "The first game is over. Press s to swap sides.")
+      scores(play.history, "The first game is over. Press s to swap sides.")
       if keys.is_pressed(:char('s')) { play.swap_sides() }
     } else if play.contest().outcome() is some(outcome) {
-      scores(play.contest(), "{verdict(outcome)} Press n for a new one, or q to quit.")
+      scores(play.history, "{verdict(outcome)} Press n for a new one, or q to quit.")
       if keys.is_pressed(:char('n')) { app.play = none }
     }
   } else {
@@ -66,8 +68,9 @@ fn menu(edit app: App) {
 }
 
 // The keys that leave this aren't used in play, so one that's held down can't skip the result.
-fn scores(contest: Contest, headline: Str) {
-  ui.panel(headline, padding: (1, 0), border_style: Style { color: :yellow, bold: true }, () => {
+fn scores(history: History, headline: Str) {
+  contest = history.latest().contest
+  ui.panel(headline, padding: (1, 0), border_style: scores_border, () => {
     for player in Player.all {
       name = if player is :human { "Your shoal:" } else { "Computer's shoal:" }
       result: Text = if contest.shoal_of(player) is some(fish) {
@@ -78,6 +81,16 @@ fn scores(contest: Contest, headline: Str) {
 
       ui.label("{name.pad_end(19)}{result}")
     }
+
+    // This goes on the bottom border, since long news leaves no row for it.
+    ui.overlay(:below, () => ui.row(() => {
+      if history.taken_back > 0 {
+        ui.label(" {Int(history.taken_back).with_noun("move", "moves")} taken back ")
+        ui.label("───", style: scores_border)
+      }
+
+      ui.label(" u take back ", style: Style { dim: true })
+    }))
   })
 }
 

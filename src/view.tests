@@ -1,5 +1,6 @@
 import random
 import ./computer
+import ./contest { Contest }
 import ./game { Game, Move, Side }
 import ./glide
 import ./hunter { Stroke }
@@ -351,8 +352,8 @@ test "a whole match with Caps Lock on looks the same as one without" {
 test "with Caps Lock on, the help lines still show small letters" {
   (typed, help) = each(
     ("1", "? rules   q quit"),
-    ("F", "a-l pick   arrows swim   r ride the wake   Space wait   ? rules   q quit"),
-    ("S", "arrows steer   l lunge   t thrash   Enter confirm   ? rules   q quit"),
+    ("F", "a-l pick   arrows swim   r ride the wake   Space wait\nu take back   ? rules   q quit"),
+    ("S", "arrows steer   l lunge   t thrash   Enter confirm\nu take back   ? rules   q quit"),
     ("FQ", "│ y quit  n keep playing    "),
   )
 
@@ -445,7 +446,7 @@ test "typing any of the letters as capitals never changes what happens" (
 
 // The words between the river and the prompt or the scores, unwrapped.
 fn Screen.news(self) -> Text {
-  rows = @text.lines()[18..22].filter(row => not row.starts_with("╭") and not row.starts_with("│"))
+  rows = @text.lines()[18..21].filter(row => not row.starts_with("╭") and not row.starts_with("│"))
   rows.join(" ").trim()
 }
 
@@ -643,4 +644,82 @@ test "the marks show in the second game too, and at every level" {
   seen.press_until("tt", "Press s to swap sides.")
   seen.press("s")
   seen.swim_checking_marks(1)
+}
+
+const right = "\x1b[C"
+const left = "\x1b[D"
+const down = "\x1b[B"
+
+fn Screen.expect_to_say(self, texts: [Str]) {
+  for text in texts { expect @text.contains(text) }
+}
+
+test "u brings back a caught fish, the turns and the news, as far as the start" {
+  var seen = screen_after(["f", "ac{right}", right])
+  seen.expect_to_say(["B is caught!", "38 turns"])
+  seen.take_turn("u")
+  seen.expect_to_say(["Swimming 12", "39 turns"])
+  expect seen.highlighted.is_empty()
+  expect seen.news() == "The line ABC swims upstream. The spinosaurus lunges."
+  seen.take_turn("ac{right}")
+  expect seen.news().ends_with("The spinosaurus paddles. B is caught!")
+  seen.take_turn("uu")
+  seen.expect_same_as(screen_after(["f"]))
+  expect seen.news() == ""
+  seen.take_turn("u")
+  seen.expect_to_say(["Nothing to take back."])
+}
+
+test "u while the computer pauses calls off its reply" {
+  var seen = screen_at(:computer_moving)
+  seen.take_turn("u")
+  seen.expect_same_as(screen_after(["f"]))
+}
+
+test "u leaves the computer's first move, and brings back whether the hunter may turn" {
+  var seen = screen_after(["s", "u"])
+  seen.expect_to_say(["Nothing to take back.", "The line DEF"])
+  expect seen.pieces() == screen_after(["s"]).pieces()
+  for keys in [down, down, "tt", "u", left] { seen.take_turn(keys) }
+  seen.expect_to_say(["39 turns", "You turn slowly: make another stroke before you turn again."])
+  seen.take_turn("u{down}")
+  expect seen.news() == "Preview: The spinosaurus turns left."
+}
+
+test "u drops a pick or a preview, unless there's nothing to take back" {
+  expect screen_after(["f", " ", "a", "u"]).highlighted.is_empty()
+  expect screen_after(["f", "a", "u"]).highlighted == ["><A>┼┼"]
+  screen_after(["s", "tt", "l", "u"]).expect_same_as(screen_after(["s"]))
+  expect screen_after(["s", "l", "u"]).news() == "Preview: The spinosaurus lunges."
+}
+
+test "u reopens a game or the match, but never crosses the swap, and the scores count it" {
+  var seen = screen_after(["f"])
+  seen.press_until(" ", "Press s to swap sides.")
+  expect seen.text.contains("u take back") and not seen.text.contains("taken back")
+  seen.take_turn("u")
+  expect seen.text.contains(" 1 turn until night") and not seen.text.contains("Your shoal")
+  seen.take_turn(" ")
+  seen.expect_to_say(["0 got through, 2 caught, 10 still swimming", "1 move taken back"])
+  seen.take_turn("s")
+  seen.take_turn("u")
+  seen.expect_to_say(["Nothing to take back.", "Game 2 of 2"])
+  seen.press_until("tt", "The computer wins the match.")
+  seen.expect_to_say(["Computer's shoal:  7 got through", "1 move taken back"])
+
+  seen.take_turn("u")
+  seen.expect_to_say(["Choose a stroke"])
+  seen.take_turn("tt")
+  seen.expect_to_say(["Computer's shoal:  7 got through", "2 moves taken back"])
+}
+
+test "the scores keep their count when long news pushes them to the last row" {
+  var seen = screen_after(["f", " ", "u"])
+  history = seen.app.play?.history else panic("it's on the menu")
+  frame = seen.session.render((edit provider) => with ui.View = edit provider {
+    ui.spacer()
+    scores(history, "")
+  })
+
+  expect frame.text().lines()[23].contains("1 move taken back")
 }
