@@ -10,6 +10,9 @@ pub data App {
 
   // This is none on the menu.
   play: Play? = none,
+
+  // Which of the match's positions the player is looking back at.
+  looking_at: Size? = none,
   shows_rules: Bool = false,
   is_confirming_quit: Bool = false,
 }

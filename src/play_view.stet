@@ -2,6 +2,7 @@
 import extra/term_ui as ui
 import extra/tui { Key, Style }
 import ./board { Scene }
+import ./contest { Contest }
 import ./game { Side }
 import ./keys
 import ./play { Play }
@@ -34,7 +35,8 @@ table key_help(side: Side) -> Str {
 }
 
 pub fn show(edit play: Play) {
-  header(play)
+  contest = play.contest()
+  header("Game {contest.game_number()} of 2: you are {side_name(contest.human_side)}", contest)
   ui.canvas(height: :fixed(board.height), (edit frame) => board.draw(edit frame, scene(play)))
   news(play)
   if play.glide is not none and ui.every("glide", frame_time) { play.advance_glide() }
@@ -49,7 +51,7 @@ pub fn show(edit play: Play) {
   }
 
   ui.label(key_help(play.contest().human_side), style: Style { dim: true })
-  ui.label("u take back   ? rules   q quit", style: Style { dim: true })
+  ui.label("u take back   v look back   ? rules   q quit", style: Style { dim: true })
 
   match play.contest().human_side {
     :shoal => shoal_keys(edit play)
@@ -62,11 +64,9 @@ pub fn show(edit play: Play) {
   }
 }
 
-fn header(play: Play) {
-  game = play.contest().game
+pub fn header(title: Str, contest: Contest) {
+  game = contest.game
   ui.row(() => {
-    title =
-      "Game {play.contest().game_number()} of 2: you are {side_name(play.contest().human_side)}"
     ui.label(title, style: Style { bold: true })
     ui.spacer()
     style = Style { color: if game.turns_left <= warning_turns { :red } else { :usual } }
@@ -77,14 +77,14 @@ fn header(play: Play) {
     fish = game.shoal
     ui.label("Swimming {fish.swimming()}   Escaped {fish.escaped()}   Caught {fish.caught()}")
     ui.spacer()
-    ui.label(target(play))
+    ui.label(target(contest))
   })
 }
 
 // In the second game, this is the number to beat.
-fn target(play: Play) -> Text {
-  is_hunting = play.contest().human_side is :hunter
-  first = play.contest().shoal_of(if is_hunting { :human } else { :computer }) else return ""
+fn target(contest: Contest) -> Text {
+  is_hunting = contest.human_side is :hunter
+  first = contest.shoal_of(if is_hunting { :human } else { :computer }) else return ""
   "{if is_hunting { "You" } else { "The computer" }} got {first.escaped()} through"
 }
 

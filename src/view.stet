@@ -7,6 +7,7 @@ import ./computer { Level }
 import ./contest { Outcome, Player }
 import ./history { History }
 import ./keys
+import ./look_back
 import ./pages
 import ./play_view
 
@@ -43,8 +44,11 @@ fn screen(edit app: App) {
   if app.shows_rules {
     pages.how_to_play()
     if keys.is_pressed(:escape) { app.shows_rules = false }
+  } else if app.play is some(play) and app.looking_at is some(at) {
+    app.looking_at = look_back.show(play.history.positions, at)
   } else if edit app.play is some(play) {
     play_view.show(edit play)
+    if keys.is_pressed(:char('v')) { app.looking_at = play.history.positions.size - 1 }
     if play.contest().can_swap() {
       scores(play.history, "The first game is over. Press s to swap sides.")
       if keys.is_pressed(:char('s')) { play.swap_sides() }
@@ -89,7 +93,7 @@ fn scores(history: History, headline: Str) {
         ui.label("───", style: scores_border)
       }
 
-      ui.label(" u take back ", style: Style { dim: true })
+      ui.label(" u take back   v look back ", style: Style { dim: true })
     }))
   })
 }

@@ -352,8 +352,14 @@ test "a whole match with Caps Lock on looks the same as one without" {
 test "with Caps Lock on, the help lines still show small letters" {
   (typed, help) = each(
     ("1", "? rules   q quit"),
-    ("F", "a-l pick   arrows swim   r ride the wake   Space wait\nu take back   ? rules   q quit"),
-    ("S", "arrows steer   l lunge   t thrash   Enter confirm\nu take back   ? rules   q quit"),
+    (
+      "F",
+      "a-l pick   arrows swim   r ride the wake   Space wait\nu take back   v look back   ? rules   q quit",
+    ),
+    (
+      "S",
+      "arrows steer   l lunge   t thrash   Enter confirm\nu take back   v look back   ? rules   q quit",
+    ),
     ("FQ", "│ y quit  n keep playing    "),
   )
 
@@ -370,6 +376,7 @@ type Place =
   | hunter
   | preview
   | computer_moving
+  | looking_back
   | first_game_over
   | match_over
 
@@ -386,6 +393,7 @@ fn screen_at(place: Place) -> Screen {
       seen.session.send_keys("f ")
       seen.render()
     }
+    :looking_back => seen = screen_after(["f", " ", "v"])
     :first_game_over => {
       seen.press("1f")
       seen.press_until(" ", "Press s to swap sides.")
@@ -648,6 +656,7 @@ test "the marks show in the second game too, and at every level" {
 
 const right = "\x1b[C"
 const left = "\x1b[D"
+const up = "\x1b[A"
 const down = "\x1b[B"
 
 fn Screen.expect_to_say(self, texts: [Str]) {
@@ -696,7 +705,7 @@ test "u drops a pick or a preview, unless there's nothing to take back" {
 test "u reopens a game or the match, but never crosses the swap, and the scores count it" {
   var seen = screen_after(["f"])
   seen.press_until(" ", "Press s to swap sides.")
-  expect seen.text.contains("u take back") and not seen.text.contains("taken back")
+  expect seen.text.contains("u take back   v look back") and not seen.text.contains("taken back")
   seen.take_turn("u")
   expect seen.text.contains(" 1 turn until night") and not seen.text.contains("Your shoal")
   seen.take_turn(" ")
@@ -722,4 +731,83 @@ test "the scores keep their count when long news pushes them to the last row" {
   })
 
   expect frame.text().lines()[23].contains("1 move taken back")
+}
+
+test "v steps and jumps through both games, and then returns to the preview" {
+  var seen = screen_after(["f"])
+  seen.press_until(" ", "Press s to swap sides.")
+  for keys in ["s", "l"] { seen.take_turn(keys) }
+  before = copy seen
+  for (keys, place) in [
+    ("v", "game 2, move 1 of 1"),
+    (right, "game 2, move 1 of 1"),
+    (left, "game 2, move 0 of 1"),
+    (left, "game 1, move 80 of 80"),
+    (down, "game 1, move 80 of 80"),
+    (up, "game 1, move 8 of 80"),
+  ] {
+    seen.press(keys)
+    expect seen.text.starts_with("Looking back: {place}")
+  }
+
+  expect seen.news() == "The spinosaurus paddles. H is caught! C is pushed aside."
+  seen.expect_to_say(["Caught 2", "36 turns"])
+  for keys in [up, up, "u", "t"] {
+    seen.press(keys)
+    seen.expect_to_say(["game 1, move 6 of 80", "B is caught!"])
+  }
+
+  seen.press(each("\x1b", "v"))
+  expect seen.news() == "Preview: The spinosaurus lunges."
+  seen.expect_same_as(before)
+}
+
+test "nobody moves during a look back, and a line's first end stays picked" {
+  var seen = screen_at(:computer_moving)
+  seen.take_turn("av")
+  looking = copy seen
+  seen.take_turn("bcdefghijklnrstu \r123")
+  seen.expect_same_as(looking)
+  seen.press("?")
+  seen.expect_to_say(["HOW TO PLAY"])
+  seen.press("\x1b")
+  seen.expect_to_say(["game 1, move 1 of 1"])
+  seen.take_turn("vc")
+  expect seen.text.contains("39 turns") and seen.highlighted.size == 3
+}
+
+test "moves that were taken back can't be looked at" {
+  screen_after(["f", " ", "u", "v{left}{up}"]).expect_to_say(["game 1, move 0 of 0"])
+}
+
+test "a look back shows every position of a match, and jumps to every catch and escape" {
+  set_time_limit(120s)
+  var seen = Screen.new()
+  seen.press(each("1s", "1f"))
+  _ = seen.finish_match(:normal)
+  positions = seen.app.play?.history.positions else panic("it's on the menu")
+  seen.press("v" + left.repeat(positions.size))
+  var eventful = List<Text>()
+  for position in positions {
+    seen.expect_to_show(position.contest.game)
+    expect seen.news() == (position.words else "")
+    if seen.news().contains("!") { eventful.push(seen.text) }
+    seen.press(right)
+  }
+
+  for word in ["caught!", "through!", "game 1", "game 2"] {
+    expect eventful.any(text => text.contains(word))
+  }
+
+  seen.press(left.repeat(positions.size))
+  for text in eventful {
+    seen.press(down)
+    expect seen.text == text
+  }
+
+  seen.press(down)
+  for text in reverse eventful {
+    expect seen.text == text
+    seen.press(up)
+  }
 }

@@ -1,0 +1,58 @@
+// The screen and the keys for looking back through a match. It can only read the match.
+import extra/term_ui as ui
+import extra/tui { Style }
+import ./board { Scene }
+import ./history { Position }
+import ./keys
+import ./play_view
+
+// Shows the position at `at`, and returns the one to show next, or none to return to play.
+pub fn show(positions: [Position], at: Size) -> Size? {
+  claim if result is some(next) { next < positions.size }
+
+  contest = positions[at].contest
+  scene = Scene {
+    game: contest.game,
+    flow_of: contest.game.hunter,
+    shows_danger: contest.human_side is :shoal,
+  }
+
+  play_view.header(title(positions, at), contest)
+  ui.canvas(height: :fixed(board.height), (edit frame) => board.draw(edit frame, scene))
+  if positions[at].words is some(words) { ui.text(words) }
+  ui.spacer()
+  ui.label("Left, Right step   Up, Down jump to a catch or an escape", style: Style { dim: true })
+  ui.label("Esc or v return to play   ? rules   q quit", style: Style { dim: true })
+
+  var next: Size? = at
+  if keys.is_pressed(:left) and at > 0 { next = at - 1 }
+  if keys.is_pressed(:right) and at + 1 < positions.size { next = at + 1 }
+  if keys.is_pressed(:up) {
+    next = departures(positions).filter(other => other < at).max() else at
+  }
+
+  if keys.is_pressed(:down) {
+    next = departures(positions).filter(other => other > at).min() else at
+  }
+
+  if keys.is_pressed(:escape) or keys.is_pressed(:char('v')) { next = none }
+  next
+}
+
+fn title(positions: [Position], at: Size) -> Text {
+  game_number = positions[at].contest.game_number()
+  move = positions[..at].count(position => position.contest.game_number() == game_number)
+  moves = positions.count(position => position.contest.game_number() == game_number) - 1
+  "Looking back: game {game_number}, move {move} of {moves}"
+}
+
+// The positions at which a fish has just been caught or got through.
+fn departures(positions: [Position]) -> List<Int> {
+  swimming = positions.map(position => position.contest.game.shoal.swimming())
+  var found = List<Int>()
+  for at in 1..positions.size {
+    if swimming[at] < swimming[at - 1] { found.push(at) }
+  }
+
+  found
+}
