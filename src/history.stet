@@ -53,7 +53,9 @@ fn Position.after_swap(self) -> Position {
   Position { contest, rng: @rng }
 }
 
-pub fn History.new(setup: Setup) -> History { History { setup, positions: [setup.start()] } }
+pub fn History.new(setup: Setup, taken_back: u32 = 0) -> History {
+  History { setup, positions: [setup.start()], taken_back }
+}
 
 pub fn History.latest(self) -> read Position { @positions[@positions.size - 1] }
 
