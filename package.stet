@@ -2,6 +2,8 @@ stet 55 sha384:26ddffcae810c9e652173bd82c143449b901fbec22662ef3d37be99e9c436ea6b
 
 // All that this program may access. If its code needs more, stet check says what to add.
 limits src/main.stet
+  may edit $--save, $HOME/.spinosaurus-match
   may run nothing
   only src/main may use Random
+  only src/save_file may use files
   only src/keys may use extra/term_ui.is_pressed, extra/term_ui.on_event, extra/term_ui.intercept_keys

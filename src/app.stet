@@ -3,6 +3,8 @@ import random
 import ./computer { Level }
 import ./game { Side }
 import ./play { Play }
+import ./record
+import ./save_file { SaveFile }
 
 pub data App {
   rng: random.Rng,
@@ -15,6 +17,9 @@ pub data App {
   looking_at: Size? = none,
   shows_rules: Bool = false,
   is_confirming_quit: Bool = false,
+
+  // Whether the last save failed.
+  is_unsaved: Bool = false,
 }
 
 pub fn App.new(seed: u64) -> App { App { rng: random.new(seed) } }
@@ -26,6 +31,12 @@ pub fn App.start(edit self, side: Side) {
     and started.level() == old @level
 
   @play = Play.new(side, @level, @rng.next())
+  @save()
+}
+
+pub fn App.save(edit self) {
+  current = @play else panic("there's no match to save")
+  @is_unsaved = SaveFile.write(record.encode(current.history)) is not :saved
 }
 
 pub fn App.is_mid_match(self) -> Bool {

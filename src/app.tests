@@ -1,3 +1,7 @@
+import ./memory_file { MemoryFile }
+
+with SaveFile = MemoryFile {}
+
 // The lanes that the hunter starts in, over enough matches to see them all.
 fn starting_lanes(start_match: fn(u64) -> Play?) -> List<Int> {
   var lanes = Set<Int>()

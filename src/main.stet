@@ -4,14 +4,17 @@
 import cli
 import io
 import screen_io { ScreenIo }
+import settings
 import terminal
 import extra/term_ui as ui
 import ./app { App }
+import ./save_file { OnDisk, SaveFile }
 import ./view
 
 // A spinosaurus hunts twelve sawfish. Play either side against the computer, and then swap.
 data Options {
-  seed: u64?,  // repeat the same start, and the same replies to the same moves
+  seed: u64?,       // repeat the same start, and the same replies to the same moves
+  save: cli.File?,  // keep the match in this file, and not in ~/.spinosaurus-match
 }
 
 Options is cli.Cli
@@ -20,12 +23,12 @@ Options is cli.Cli
 const time_to_stop = 5s
 
 // Takes over the terminal, runs the view until it ends, and then puts the terminal back.
-fn run_on_screen(edit app: App) -> ui.Ending {
+fn run_on_screen(edit app: App, path: Path?) -> ui.Ending {
   // The game has no Alt keys, so Esc and a key that arrives with it are two keys.
   options = ui.Options { uses_alt: false }
   (ending, received) = terminal.full_screen(time_to_stop, screen => with ScreenIo = screen.io() {
     ui.run(edit app, options, (edit draft, edit provider) => with ui.View = edit provider {
-      view.show(edit draft)
+      with SaveFile = OnDisk { path } { view.show(edit draft) }
     })
   })
 
@@ -36,8 +39,9 @@ fn run_on_screen(edit app: App) -> ui.Ending {
 
 fn main() -> u8 {
   options = cli.read<Options>("spinosaurus") catch e { return cli.report(e) }
+  path = options.save?.path() else settings.path("HOME/.spinosaurus-match")
   var app = App.new(options.seed else u64(Random.below(1 << 32)))
-  ending = run_on_screen(edit app) catch e {
+  ending = run_on_screen(edit app, path) catch e {
     return io.report(1, "spinosaurus: can't use the terminal: {e}")
   }
 

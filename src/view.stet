@@ -31,8 +31,15 @@ pub fn show(edit app: App) {
     }
   })
 
+  if app.is_unsaved {
+    ui.overlay(:bottom_right, () => ui.label(" Not saved ", style: Style {
+      color: :red,
+      bold: true,
+    }))
+  }
+
   if keys.is_pressed(:char('q')) {
-    if app.is_mid_match() { app.is_confirming_quit = true } else { ui.quit() }
+    if app.is_mid_match() and app.is_unsaved { app.is_confirming_quit = true } else { ui.quit() }
   }
 
   if app.is_confirming_quit { quit_dialog(edit app) }
@@ -47,6 +54,7 @@ fn screen(edit app: App) {
   } else if app.play is some(play) and app.looking_at is some(at) {
     app.looking_at = look_back.show(play.history.positions, at)
   } else if edit app.play is some(play) {
+    length = play.history.positions.size
     play_view.show(edit play)
     if keys.is_pressed(:char('v')) { app.looking_at = play.history.positions.size - 1 }
     if play.contest().can_swap() {
@@ -54,8 +62,14 @@ fn screen(edit app: App) {
       if keys.is_pressed(:char('s')) { play.swap_sides() }
     } else if play.contest().outcome() is some(outcome) {
       scores(play.history, "{verdict(outcome)} Press n for a new one, or q to quit.")
-      if keys.is_pressed(:char('n')) { app.play = none }
+      if keys.is_pressed(:char('n')) {
+        app.play = none
+        return
+      }
     }
+
+    // A move, a swap and a take-back each change the length, and a pass handles only one of them.
+    if play.history.positions.size != length { app.save() }
   } else {
     menu(edit app)
   }

@@ -5,21 +5,40 @@ import ./game { Game, Move, Side }
 import ./glide
 import ./hunter { Stroke }
 import ./marks { jaw_reach, marked_squares }
+import ./memory_file { MemoryFile }
 import ./play_view { computer_pause }
+import ./record
 import ./report
 import ./river { Direction, Square }
+import ./save_file { SaveFile }
 import ./shoal { Shoal }
 
-type Screen { app: App, session: ui.Session, text: Text = "", highlighted: List<Text> = [] }
+// With this file, q asks first.
+const unwritable = MemoryFile { is_writable: false }
 
-fn Screen.new(seed: u64 = 1, size: (Int, Int) = (80, 24)) -> Screen {
-  var opened = Screen { app: App.new(seed), session: ui.Session.new(size) }
+type Screen {
+  app: App,
+  session: ui.Session,
+  file: MemoryFile,
+  text: Text = "",
+  highlighted: List<Text> = [],
+}
+
+fn Screen.new(
+  seed: u64 = 1,
+  size: (Int, Int) = (80, 24),
+  file: MemoryFile = MemoryFile {},
+) -> Screen {
+  var opened = Screen { app: App.new(seed), session: ui.Session.new(size), file }
   opened.render()
   opened
 }
 
 fn Screen.render(edit self) {
-  frame = @session.render((edit provider) => with ui.View = edit provider { show(edit @app) })
+  frame = @session.render((edit provider) => with ui.View = edit provider {
+    with SaveFile = edit @file { show(edit @app) }
+  })
+
   @text = frame.text()
   @highlighted.clear()
   for row in frame.runs() {
@@ -66,8 +85,10 @@ test "the rules fit on the screen, and the game is still there after them" {
   expect seen.text == before
 }
 
-test "quitting in the middle of a match asks first" {
-  var seen = Screen.new()
+test "quitting in the middle of a match asks first, but only if it isn't saved" {
+  expect screen_after(["s", "q"]).session.has_quit()
+
+  var seen = Screen.new(file: unwritable)
   seen.press("sqny")
   expect not seen.session.has_quit()
   seen.press("qy")
@@ -86,7 +107,7 @@ test "a screen of any size can be drawn" (columns: u8, rows: u8) {
 }
 
 test "no keys cause a panic, or a tally other than twelve" (seed: u64, choices: List<u8>) {
-  var seen = Screen.new(seed)
+  var seen = Screen.new(seed, file: unwritable)
   seen.press(if seed % 2 == 0 { "s" } else { "f" })
   for choice in choices.first_items(60) {
     events = seen.session.active_events()
@@ -214,7 +235,7 @@ test "in a whole match from the keyboard, the screen shows the real position and
     ("1f", Level.easy, 0, "The match is a draw."),
   )
 
-  var seen = Screen.new()
+  var seen = Screen.new(file: unwritable)
   seen.press(menu_keys)
   expect seen.finish_match(skill).sign() == lead
   expect seen.text.contains(headline)
@@ -224,12 +245,12 @@ test "in a whole match from the keyboard, the screen shows the real position and
   expect seen.session.has_quit()
 }
 
-test "q on the menu quits at once, but between the games it asks" {
+test "q on the menu quits at once, but between unsaved games it asks" {
   var seen = Screen.new()
   seen.press("q")
   expect seen.session.has_quit()
 
-  seen = Screen.new()
+  seen = Screen.new(file: unwritable)
   seen.press("1f")
   seen.press_until(" ", "Press s to swap sides.")
   seen.press("q")
@@ -237,7 +258,7 @@ test "q on the menu quits at once, but between the games it asks" {
 }
 
 test "keys don't reach the game from behind the question or the rules" {
-  var seen = Screen.new()
+  var seen = Screen.new(file: unwritable)
   seen.press(each("s", "f"))
   seen.settle()
   before = seen.text
@@ -294,8 +315,8 @@ test "the chosen level is highlighted, and so are the picked fish" {
 }
 
 // Starts with `--seed 3`, and waits for the player's turn after each group of keys.
-fn screen_after(groups: [Str]) -> Screen {
-  var seen = Screen.new(3)
+fn screen_after(groups: [Str], file: MemoryFile = MemoryFile {}) -> Screen {
+  var seen = Screen.new(3, file: file)
   for keys in groups { seen.take_turn(keys) }
   seen
 }
@@ -316,7 +337,7 @@ test "a stroke that's previewed in one case is made by the same letter in either
 }
 
 test "with Caps Lock on, R tries to ride, and Q, N and Y ask and answer" {
-  var seen = screen_after(["F", "A", "R"])
+  var seen = screen_after(["F", "A", "R"], unwritable)
   expect seen.text.contains("To ride, one of those fish has to be in the wake behind the tail.")
   expect seen.text.contains("40 turns until night")
   playing = seen.text
@@ -363,7 +384,7 @@ test "with Caps Lock on, the help lines still show small letters" {
     ("FQ", "│ y quit  n keep playing    "),
   )
 
-  expect screen_after([typed]).text.contains(help)
+  expect screen_after([typed], unwritable).text.contains(help)
 }
 
 const alphabet = "abcdefghijklmnopqrstuvwxyz"
@@ -418,8 +439,12 @@ test "on every screen, each capital does what its small letter does" {
   set_time_limit(120s)
   var start = screen_at(each(Place.all))
 
-  // In the middle of a match, q puts the question on top.
-  if start.app.is_mid_match() and each(false, true) { start.press("q") }
+  // In the middle of an unsaved match, q puts the question on top.
+  if start.app.is_mid_match() and each(false, true) {
+    start.app.is_unsaved = true
+    start.press("q")
+  }
+
   for letter in alphabet.chars {
     var small = copy start, capital = copy start
     small.press("{letter}")
@@ -433,7 +458,7 @@ test "typing any of the letters as capitals never changes what happens" (
   choices: List<(u8, Bool)>,
 ) {
   set_time_limit(120s)
-  var small = Screen.new(seed), mixed = Screen.new(seed)
+  var small = Screen.new(seed, file: unwritable), mixed = Screen.new(seed, file: unwritable)
   for (choice, is_capital) in choices.first_items(60) {
     events = small.session.active_events()
     event = events[choice % events.size]
@@ -614,7 +639,8 @@ test "the same four squares stay marked as a line is picked" {
 }
 
 // Plays the shoal to the end of the game. In each turn it picks fish and lines, drops them, reads
-// the rules and has moves refused, and the marks have to be right after every key.
+// the rules and has moves refused, and the marks have to be right after every key. It also
+// starts to quit, so the match has to be unsaved.
 fn Screen.swim_checking_marks(edit self, seed: u64) {
   var rng = random.new(seed)
   @settle()
@@ -640,14 +666,14 @@ fn Screen.swim_checking_marks(edit self, seed: u64) {
 
 test "all through a game, the marks show while the shoal chooses, whatever is picked" (seed: u64) {
   set_time_limit(120s)
-  var seen = Screen.new(seed)
+  var seen = Screen.new(seed, file: unwritable)
   seen.press("1f")
   seen.swim_checking_marks(seed)
 }
 
 test "the marks show in the second game too, and at every level" {
   set_time_limit(120s)
-  var seen = Screen.new()
+  var seen = Screen.new(file: unwritable)
   seen.press(each("1s", "2s", "3s"))
   seen.press_until("tt", "Press s to swap sides.")
   seen.press("s")
@@ -760,6 +786,7 @@ test "v steps and jumps through both games, and then returns to the preview" {
   seen.press(each("\x1b", "v"))
   expect seen.news() == "Preview: The spinosaurus lunges."
   seen.expect_same_as(before)
+  expect seen.file == before.file
 }
 
 test "nobody moves during a look back, and a line's first end stays picked" {
@@ -768,6 +795,7 @@ test "nobody moves during a look back, and a line's first end stays picked" {
   looking = copy seen
   seen.take_turn("bcdefghijklnrstu \r123")
   seen.expect_same_as(looking)
+  expect seen.file == looking.file
   seen.press("?")
   seen.expect_to_say(["HOW TO PLAY"])
   seen.press("\x1b")
@@ -810,4 +838,53 @@ test "a look back shows every position of a match, and jumps to every catch and 
     expect seen.text == text
     seen.press(up)
   }
+}
+
+fn Screen.expect_saved(self) {
+  if @app.play is some(play) { expect @file.contents == record.encode(play.history) }
+}
+
+test "the file holds the match after every key and reply, and a look back changes neither" (
+  seed: u64,
+  choices: List<u8>,
+) {
+  var seen = Screen.new(seed)
+  seen.press(if seed % 2 == 0 { "1s" } else { "1f" })
+  for choice in choices.first_items(60) {
+    (was_looking, file) = (seen.app.looking_at is not none, seen.file)
+    events = seen.session.active_events().filter(event => event is not :key(:char('q' | 'Q'), _))
+    seen.session.send_event(events[choice % events.size])
+    seen.render()
+    seen.expect_saved()
+    seen.press("")
+    seen.expect_saved()
+    if was_looking { expect seen.file == file }
+  }
+}
+
+test "the swap is saved before anyone moves, and so is reopening a game" {
+  var seen = screen_at(:first_game_over)
+  seen.session.send_keys(each("s", "u"))
+  seen.render()
+  expect not seen.contest().game.is_over()
+  seen.expect_saved()
+}
+
+test "a take-back that arrives just as the computer replies is saved" {
+  var seen = screen_at(:computer_moving)
+  seen.session.advance(computer_pause)
+  seen.session.send_keys(each("u", "u "))
+  seen.render()
+  seen.expect_saved()
+}
+
+test "a failed save shows on every screen" {
+  var seen = screen_after(["1f"], unwritable)
+  for keys in ["v", "?", "?v"] {
+    seen.press(keys)
+    seen.expect_to_say(["Not saved"])
+  }
+
+  seen.press_until(" ", "Press s to swap sides.")
+  seen.expect_to_say(["Not saved"])
 }

@@ -22,6 +22,7 @@ fn main() {
     output: :terminal,
     rows: 24,
     columns: 80,
+    settings: [exec.EnvVar { name: "HOME", value: "." }],  // This spares your own saved match.
     input_permit: exec.any_input(),
   }
 
@@ -34,7 +35,7 @@ fn main() {
   wait_for(terminal, edit screen, "Swimming 12")
   terminal.add("ac\x1b[C".bytes)
   wait_for(terminal, edit screen, "39 turns until night")
-  terminal.add("qy".bytes)
+  terminal.add("q".bytes)
 
   // Read to the end, since it can't end while the terminal's buffer is full.
   while tasks.limit_waits(10s, () => terminal.next()) is not none {}

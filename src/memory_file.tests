@@ -1,0 +1,13 @@
+// A save file in memory, for tests.
+import ./save_file { SaveFile }
+
+pub data MemoryFile { contents: Text? = none, is_writable: Bool = true, writes: Int = 0 }
+
+pub MemoryFile is SaveFile {
+  fn write(edit self, contents: Str) -> SaveFile.write {
+    @writes += 1
+    if not @is_writable { return :failed }
+    @contents = contents
+    :saved
+  }
+}
