@@ -4,11 +4,14 @@ import ./computer { Level }
 import ./game { Side }
 import ./play { Play }
 import ./record
-import ./save_file { SaveFile }
+import ./save_file { SaveFile, Saved }
 
 pub data App {
   rng: random.Rng,
   level: Level = :normal,
+
+  // What the file held when the menu last looked.
+  saved: Saved,
 
   // This is none on the menu.
   play: Play? = none,
@@ -22,7 +25,20 @@ pub data App {
   is_unsaved: Bool = false,
 }
 
-pub fn App.new(seed: u64) -> App { App { rng: random.new(seed) } }
+pub fn App.new(seed: u64) -> App { App { rng: random.new(seed), saved: save_file.load() } }
+
+pub fn App.return_to_menu(edit self) {
+  @play = none
+  @saved = save_file.load()
+}
+
+pub fn App.resume(edit self) {
+  // Another copy may have saved since the menu opened.
+  @saved = save_file.load()
+  :found(history) = @saved else return
+  @play = Play.resume(history)
+  @is_unsaved = false
+}
 
 pub fn App.start(edit self, side: Side) {
   // The match has the side and the level that the player chose.

@@ -40,7 +40,8 @@ fn run_on_screen(edit app: App, path: Path?) -> ui.Ending {
 fn main() -> u8 {
   options = cli.read<Options>("spinosaurus") catch e { return cli.report(e) }
   path = options.save?.path() else settings.path("HOME/.spinosaurus-match")
-  var app = App.new(options.seed else u64(Random.below(1 << 32)))
+  seed = options.seed else u64(Random.below(1 << 32))
+  var app = with SaveFile = OnDisk { path } { App.new(seed) }
   ending = run_on_screen(edit app, path) catch e {
     return io.report(1, "spinosaurus: can't use the terminal: {e}")
   }

@@ -4,6 +4,10 @@ import ./save_file { SaveFile }
 pub data MemoryFile { contents: Text? = none, is_writable: Bool = true, writes: Int = 0 }
 
 pub MemoryFile is SaveFile {
+  fn read(self) -> SaveFile.read {
+    if @contents is some(text) { :found(text.bytes) } else { :missing }
+  }
+
   fn write(edit self, contents: Str) -> SaveFile.write {
     @writes += 1
     if not @is_writable { return :failed }

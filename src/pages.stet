@@ -2,6 +2,8 @@
 import extra/term_ui as ui
 import extra/tui { Style }
 import ./computer { Level }
+import ./play_view { side_name }
+import ./save_file { Saved }
 
 const spinosaurus: [Str; 6] = [
   `                            .|||||.`,
@@ -51,7 +53,7 @@ const flow_diagram: [Str; 3] = [
 
 const heading = Style { color: :numbered(202), bold: true }
 
-pub fn menu(level: Level) {
+pub fn menu(level: Level, saved: Saved) {
   ui.column(gap: 1, padding: (12, 1), () => {
     ui.label("SPINOSAURUS AND THE SHOAL", style: heading, align: :center)
     ui.column(() => {
@@ -65,6 +67,7 @@ pub fn menu(level: Level) {
     ui.column(() => {
       ui.label("s   Start as the spinosaurus, and hunt")
       ui.label("f   Start as the fish, and slip past upstream")
+      saved_match(saved)
     })
 
     ui.label("Then swap sides, and see who got more fish through.")
@@ -77,6 +80,21 @@ pub fn menu(level: Level) {
 
     ui.label("? rules   q quit", style: Style { dim: true })
   })
+}
+
+fn saved_match(saved: Saved) {
+  match saved {
+    :found(history) => {
+      contest = history.latest().contest
+      turns = contest.game.turns_left.with_noun("turn", "turns")
+      ending = if contest.outcome() is none { "" } else { ", and the match is over" }
+      ui.label("c   Continue game {contest.game_number()} as {side_name(contest.human_side)}")
+      ui.label("    Level {history.setup.level.name}, {turns} left{ending}")
+    }
+    :unreadable =>
+      ui.label("The saved match can't be read.", style: Style { color: :red, bold: true })
+    :missing => {}
+  }
 }
 
 pub fn how_to_play() {

@@ -85,8 +85,10 @@ spec fn is_at_most_a_move(before: Game, after: Game) -> Bool {
 pub fn Play.new(side: Side, level: Level, seed: u64) -> Play {
   claim any lane in 1..=5 { result.contest() == Contest.new(side, lane) }
 
-  Play { history: History.new(Setup { side, level, seed }), selection: Selection.new() }
+  Play.resume(History.new(Setup { side, level, seed }))
 }
+
+pub fn Play.resume(history: History) -> Play { Play { history, selection: Selection.new() } }
 
 pub fn Play.contest(self) -> Contest { @history.latest().contest }
 pub fn Play.level(self) -> Level { @history.setup.level }

@@ -62,10 +62,7 @@ fn screen(edit app: App) {
       if keys.is_pressed(:char('s')) { play.swap_sides() }
     } else if play.contest().outcome() is some(outcome) {
       scores(play.history, "{verdict(outcome)} Press n for a new one, or q to quit.")
-      if keys.is_pressed(:char('n')) {
-        app.play = none
-        return
-      }
+      if keys.is_pressed(:char('n')) { return app.return_to_menu() }
     }
 
     // A move, a swap and a take-back each change the length, and a pass handles only one of them.
@@ -76,13 +73,14 @@ fn screen(edit app: App) {
 }
 
 fn menu(edit app: App) {
-  pages.menu(app.level)
+  pages.menu(app.level, app.saved)
   for at, digit in "123".char_list() {
     if keys.is_pressed(:char(digit)) { app.level = Level.all[at] }
   }
 
   if keys.is_pressed(:char('s')) { app.start(:hunter) }
   if keys.is_pressed(:char('f')) { app.start(:shoal) }
+  if app.saved is :found(_) and keys.is_pressed(:char('c')) { app.resume() }
 }
 
 // The keys that leave this aren't used in play, so one that's held down can't skip the result.

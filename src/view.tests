@@ -29,7 +29,8 @@ fn Screen.new(
   size: (Int, Int) = (80, 24),
   file: MemoryFile = MemoryFile {},
 ) -> Screen {
-  var opened = Screen { app: App.new(seed), session: ui.Session.new(size), file }
+  app = with SaveFile = copy file { App.new(seed) }
+  var opened = Screen { app, session: ui.Session.new(size), file }
   opened.render()
   opened
 }
@@ -391,6 +392,7 @@ const alphabet = "abcdefghijklmnopqrstuvwxyz"
 
 type Place =
   | menu
+  | saved_match
   | rules
   | shoal
   | fish_picked
@@ -405,6 +407,7 @@ fn screen_at(place: Place) -> Screen {
   var seen = Screen.new(3)
   match place {
     :menu => {}
+    :saved_match => seen = screen_after(["f"]).reopened()
     :rules => seen.press("f?")
     :shoal => seen.take_turn("f")
     :fish_picked => seen.take_turn("fa")
@@ -887,4 +890,109 @@ test "a failed save shows on every screen" {
 
   seen.press_until(" ", "Press s to swap sides.")
   seen.expect_to_say(["Not saved"])
+}
+
+// The menu of the next run, which has another seed.
+fn Screen.reopened(self) -> Screen { Screen.new(4, file: @file) }
+
+test "c continues at the match's own level and seed, as if there had been no break" {
+  var straight = screen_after(["s", "ll", "ll"])
+  var seen = straight.reopened()
+  seen.expect_to_say(["c   Continue game 1 as the spinosaurus", "Level normal, 38 turns left\n"])
+  seen.take_turn("3c")
+  seen.expect_same_as(straight)
+  expect seen.file == straight.file
+  for turn in 0..38 {
+    keys = if turn == 0 { left + left } else { "tt" }
+    seen.take_turn(keys)
+    straight.take_turn(keys)
+    seen.expect_same_as(straight)
+    if turn == 0 {
+      expect seen.news() == "The spinosaurus paddles. B is caught! The line DEF swims upstream."
+    }
+  }
+}
+
+test "after c, taking back and looking back reach as far as before" {
+  var seen = screen_after(["s", "ll", "ll"]).reopened()
+  seen.take_turn("c{left}{left}")
+  seen.press("v{left.repeat(7)}")
+  seen.expect_to_say(["game 1, move 0 of 7"])
+  seen.take_turn("vuuu")
+  seen.expect_same_as(screen_after(["s"]))
+}
+
+test "a match that was left during the computer's pause gets its reply" {
+  var seen = screen_at(:computer_moving).reopened()
+  seen.take_turn("c")
+  seen.expect_same_as(screen_after(["f", " "]))
+}
+
+test "a finished match opens at its result, with its take-back count" {
+  var ended = screen_at(:match_over)
+  ended.take_turn("utt")
+  var seen = copy ended
+  if each(true, false) { seen.press("n") } else { seen = ended.reopened() }
+  seen.expect_to_say(["Continue game 2 as the spinosaurus", "Level easy", "the match is over"])
+  seen.press("c")
+  seen.expect_same_as(ended)
+  seen.expect_to_say(["1 move taken back"])
+}
+
+test "the menu offers no c without a match, and complains only if there's a file" {
+  whole = screen_after(["s", "ll", "ll"]).file.contents else panic("it wasn't saved")
+  files: List<Text?> = [none, "", "hello", whole[..whole.size / 2]]
+  file = MemoryFile { contents: each(files) }
+  var seen = screen_after(["c"], file)
+  expect seen.app.play is none and not seen.text.contains("Continue") and seen.file == file
+  expect seen.text.contains("The saved match can't be read.") == (file.contents is not none)
+}
+
+test "c continues what another copy has saved since the menu opened" {
+  var seen = screen_at(:saved_match)
+  other = screen_after(["s", "ll"])
+  seen.file = other.file
+  seen.press("c")
+  seen.expect_same_as(other)
+}
+
+test "after any detours, a match is what its remaining moves give straight through" (seed: u64) {
+  set_time_limit(120s)
+  var seen = Screen.new(seed), rng = random.new(seed), taken_back = 0, moves_this_game = 0
+  var remaining: List<Text> = [if seed % 2 == 0 { "1s" } else { "1f" }]
+  seen.press(remaining[0])
+  while seen.contest().outcome() is none {
+    game = seen.contest().game
+    keys = if game.is_over() { "s" } else { keys_for(game, computer.choose(game, :easy, edit rng)) }
+    moves_this_game = if game.is_over() { 0 } else { moves_this_game + 1 }
+    remaining.push(keys)
+    seen.session.send_keys(keys)
+    seen.render()
+
+    // A detour may come before the reply or after it.
+    while rng.below(3) == 0 {
+      if rng.below(2) == 0 { seen.press("") }
+      match rng.below(3) {
+        0 => {
+          seen.press("u")
+          if moves_this_game == 0 { continue }
+          _ = remaining.pop()
+          (moves_this_game, taken_back) = (moves_this_game - 1, taken_back + 1)
+        }
+        1 => seen.press("v{up}u{left} v")
+        else => {
+          seen = seen.reopened()
+          seen.press("3c")
+        }
+      }
+    }
+
+    seen.press("")
+  }
+
+  var straight = Screen.new(seed)
+  for keys in remaining { straight.press(keys) }
+  expect seen.contest() == straight.contest()
+  expect seen.file.contents
+    == straight.file.contents?.replace(`"taken_back":0`, "\"taken_back\":{taken_back}")
 }
