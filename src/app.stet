@@ -13,6 +13,9 @@ pub data App {
   // What the file held when the menu last looked.
   saved: Saved,
 
+  // The side to start as, while the player is asked whether to replace the saved match.
+  replacing_as: Side? = none,
+
   // This is none on the menu.
   play: Play? = none,
 
@@ -40,12 +43,19 @@ pub fn App.resume(edit self) {
   @is_unsaved = false
 }
 
+pub fn App.start_or_ask(edit self, side: Side) {
+  // Another copy may have saved since the menu opened.
+  @saved = save_file.load()
+  if @saved.is_worth_keeping() { @replacing_as = side } else { @start(side) }
+}
+
 pub fn App.start(edit self, side: Side) {
   // The match has the side and the level that the player chose.
   claim @play is some(started)
     and started.contest().human_side == side
     and started.level() == old @level
 
+  @replacing_as = none
   @play = Play.new(side, @level, @rng.next())
   @save()
 }

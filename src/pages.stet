@@ -14,7 +14,7 @@ const spinosaurus: [Str; 6] = [
   `                  '-//-----------\\---''   ''''---''`,
 ]
 
-const rules: [(Str, Str); 7] = [
+const rules: [(Str, Str); 11] = [
   (
     "Aim",
     "Twelve sawfish try to swim off the right edge before night falls, in 40 turns. Play both sides. Whoever gets more fish through wins.",
@@ -43,6 +43,10 @@ const rules: [(Str, Str); 7] = [
     "Ride",
     "A fish in the wake (~) may ride three squares upstream through clear water, and can take its whole line along.",
   ),
+  ("!", "These marks show the shoal where the jaw can reach with its next stroke."),
+  ("u", "Take back your last move and its reply, as far as this game's start."),
+  ("v", "Look back: Left and Right step, Up and Down find catches and escapes."),
+  ("c", "Continue from the menu. The match is saved after every move."),
 ]
 
 const flow_diagram: [Str; 3] = [
@@ -99,7 +103,6 @@ fn saved_match(saved: Saved) {
 
 pub fn how_to_play() {
   ui.label("HOW TO PLAY", style: heading, align: :center)
-  ui.spacer()
   for (name, rule) in rules {
     ui.row(() => {
       ui.label(name, style: heading, width: :fixed(8))
@@ -109,6 +112,5 @@ pub fn how_to_play() {
 
   ui.spacer()
   for row in flow_diagram { ui.label(row, style: Style { color: :cyan }, align: :center) }
-  ui.spacer()
   ui.label("Esc back", style: Style { dim: true })
 }

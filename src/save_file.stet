@@ -10,6 +10,15 @@ pub port SaveFile {
 
 pub type Saved = found(History) | missing | unreadable
 
+// A file that can't be read may be something else of the player's.
+pub fn Saved.is_worth_keeping(self) -> Bool {
+  match self {
+    :found(history) => history.latest().contest.outcome() is none
+    :missing => false
+    :unreadable => true
+  }
+}
+
 pub fn load() -> Saved {
   match SaveFile.read() {
     :found(contents) => if record.decode(contents) is some(history) {

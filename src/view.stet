@@ -5,6 +5,7 @@ import ./app { App }
 import ./board
 import ./computer { Level }
 import ./contest { Outcome, Player }
+import ./game { Side }
 import ./history { History }
 import ./keys
 import ./look_back
@@ -78,9 +79,21 @@ fn menu(edit app: App) {
     if keys.is_pressed(:char(digit)) { app.level = Level.all[at] }
   }
 
-  if keys.is_pressed(:char('s')) { app.start(:hunter) }
-  if keys.is_pressed(:char('f')) { app.start(:shoal) }
+  if keys.is_pressed(:char('s')) { app.start_or_ask(:hunter) }
+  if keys.is_pressed(:char('f')) { app.start_or_ask(:shoal) }
   if app.saved is :found(_) and keys.is_pressed(:char('c')) { app.resume() }
+  if app.replacing_as is some(side) { replace_dialog(edit app, side) }
+}
+
+fn replace_dialog(edit app: App, side: Side) {
+  ui.dialog("replace", "Replace the saved match?", () => {
+    if keys.is_pressed(:char('y'), help: "replace it") { app.start(side) }
+    if keys.is_pressed(:char('n'), help: "keep it") or keys.is_pressed(:escape) {
+      app.replacing_as = none
+    }
+
+    ui.key_help()
+  })
 }
 
 // The keys that leave this aren't used in play, so one that's held down can't skip the result.

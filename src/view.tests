@@ -1,7 +1,7 @@
 import random
 import ./computer
 import ./contest { Contest }
-import ./game { Game, Move, Side }
+import ./game { Game, Move }
 import ./glide
 import ./hunter { Stroke }
 import ./marks { jaw_reach, marked_squares }
@@ -393,6 +393,7 @@ const alphabet = "abcdefghijklmnopqrstuvwxyz"
 type Place =
   | menu
   | saved_match
+  | replacing
   | rules
   | shoal
   | fish_picked
@@ -408,6 +409,7 @@ fn screen_at(place: Place) -> Screen {
   match place {
     :menu => {}
     :saved_match => seen = screen_after(["f"]).reopened()
+    :replacing => seen = screen_after(["f"], MemoryFile { contents: "hello" })
     :rules => seen.press("f?")
     :shoal => seen.take_turn("f")
     :fish_picked => seen.take_turn("fa")
@@ -995,4 +997,48 @@ test "after any detours, a match is what its remaining moves give straight throu
   expect seen.contest() == straight.contest()
   expect seen.file.contents
     == straight.file.contents?.replace(`"taken_back":0`, "\"taken_back\":{taken_back}")
+}
+
+test "a new match asks before it replaces an unfinished one, or a file that can't be read" {
+  files = [
+    screen_at(:hunter).file,
+    screen_at(:first_game_over).file,
+    MemoryFile { contents: "hello" },
+  ]
+  (file, start) = (each(files), each("s", "f"))
+  var seen = screen_after([start], file)
+  seen.expect_to_say(["Replace the saved match?"])
+  seen.press("csf1\r ")
+  seen.press(each("n", "\x1b"))
+  seen.expect_same_as(screen_after([], file))
+  expect seen.file == file
+
+  // The question hasn't used up any of the seed.
+  seen.take_turn("{start}y")
+  expect seen.file.contents == screen_after([start]).file.contents
+}
+
+test "a finished match is replaced without asking" {
+  var seen = screen_at(:match_over)
+  seen.press("nf")
+  seen.expect_to_say(["Game 1 of 2"])
+  seen.expect_saved()
+}
+
+test "a new match asks about one that another copy has saved since the menu opened" {
+  var seen = Screen.new()
+  seen.file = screen_at(:hunter).file
+  seen.press("f")
+  seen.expect_to_say(["Replace the saved match?"])
+}
+
+test "the rules explain the marks and the keys that remember, with nothing cut off" {
+  seen = screen_after(["?"])
+  seen.expect_to_say([
+    "!       These marks",
+    "u       Take back",
+    "v       Look back",
+    "c       Continue",
+  ])
+  expect seen.text.contains("Esc back") and not seen.text.contains("…")
 }

@@ -1,0 +1,120 @@
+// These tests run the real main on a simulated machine, with a disk of its own.
+import extra/tui
+import server/scenarios { HostProcess, main_host, read_file, start_command, wait, write_file }
+import ./main as program
+
+fn screen(game: HostProcess) -> Text {
+  var pane = tui.Pane.new(80, 24, 0)
+  _ = pane.push(game.terminal_output().bytes)
+  pane.frame(0).text()
+}
+
+// Waits for the player's turn after each group of keys, and returns the screen.
+fn press(game: HostProcess, groups: [Str]) -> Text {
+  for keys in groups {
+    game.type_text(keys)
+    wait(1s)
+  }
+
+  screen(game)
+}
+
+fn launch(arguments: Str) -> HostProcess {
+  game = start_command(arguments, has_terminal: true)
+  wait(1s)
+  game
+}
+
+test "a match continues after q or a kill" with scenarios {
+  is_killed = each(false, true)
+  scenarios.run(program.main, autostart: false, () => {
+    first = launch("--seed 3 --save match")
+    _ = press(first, ["s", "ll", "ll"])
+    if is_killed { first.signal(:kill) } else { first.type_text("q") }
+    expect first.wait_for_exit(1s) == if is_killed { 137 } else { 0 }
+
+    second = launch("--seed 4 --save match")
+    expect screen(second).contains("game 1 as the spinosaurus")
+    expect screen(second).contains("normal, 38 turns")
+    expect press(second, ["f"]).contains("Replace the saved match?")
+    expect press(second, ["n", "3", "c", "\x1b[D", "\x1b[D"])
+      .contains("The spinosaurus paddles. B is caught!\nThe line DEF swims upstream.")
+  })
+}
+
+test "a file that can't be read stays until y, and then the next run can continue" with scenarios {
+  contents: Text = each("hello", "x".repeat(max_bytes + 1))
+  scenarios.run(program.main, autostart: false, () => {
+    write_file("match", contents)
+    game = launch("--seed 3 --save match")
+    expect press(game, ["c", "f", "n"]).contains("The saved match can't be read.")
+    expect read_file("match") == contents
+    _ = press(game, ["f", "y", "q"])
+    expect press(launch("--save match"), ["c"]).contains("40 turns until night")
+  })
+}
+
+test "play goes on while the folder is missing, and is saved once it's there" with scenarios {
+  scenarios.run(program.main, autostart: false, () => {
+    game = launch("--seed 3 --save later/match")
+    expect not screen(game).contains("Continue") and not screen(game).contains("saved")
+    expect press(game, ["f", " "]).contains("Not saved") and screen(game).contains("39 turns")
+    expect press(game, ["q"]).contains("Give up this match?")
+    main_host().run_function(() => io.make_folders("later"))
+    expect not press(game, ["n", " "]).contains("Not saved")
+    game.type_text("q")
+    expect game.wait_for_exit(1s) == 0
+    expect press(launch("--save later/match"), ["c"]).contains("38 turns until night")
+  })
+}
+
+test "without --save, the match is kept in the home folder" with scenarios {
+  scenarios.run(program.main, autostart: false, settings: ["HOME=home"], () => {
+    write_file("home/.profile", "")
+    _ = press(launch(""), ["f", " ", "q"])
+    expect read_file("home/.spinosaurus-match") is not none
+    expect press(launch(""), ["c"]).contains("39 turns until night")
+  })
+}
+
+fn saved_match() -> History {
+  record.decode(read_file("match") else panic("there's no file")) else panic("the file is torn")
+}
+
+test "when two copies share a file, the last save wins, whole" with scenarios {
+  scenarios.run(program.main, autostart: false, () => {
+    (one, other) = (launch("--seed 3 --save match"), launch("--seed 4 --save match"))
+    _ = press(one, ["f"])
+    _ = press(other, ["s", "y"])
+    simulate(only: [], () => {
+      one.type_text(" ")
+      other.type_text("tt")
+      wait(1m)
+    })
+
+    expect saved_match().latest().contest.game.turns_left == 39
+    expect not screen(one).contains("Not saved") and not screen(other).contains("Not saved")
+    _ = press(other, ["u"])
+    _ = press(one, [" "])
+    _ = press(other, ["q"])
+    expect saved_match().setup.side is :shoal and saved_match().positions.size == 5
+  })
+}
+
+test "a kill, a power cut or a failing disk loses at most what was being saved" with scenarios {
+  scenarios.run(program.main, autostart: false, () => {
+    game = launch("--seed 3 --save match")
+    _ = press(game, ["f", " "])
+    taken_back = read_file("match")?.replace(`"taken_back":0`, `"taken_back":1`)
+    _ = press(game, [" "])
+    two_turns = read_file("match")
+
+    // A take-back has no reply, so this is exactly one save.
+    simulate(() => {
+      game.type_text("u")
+      wait(1s)
+    })
+
+    expect [two_turns, taken_back].has(read_file("match"))
+  })
+}
