@@ -44,6 +44,12 @@ pub fn App.resume(edit self) {
 }
 
 pub fn App.start_or_ask(edit self, side: Side) {
+  // It overwrites nothing but a finished match.
+  claim if not (@saved is :missing
+      or (@saved is :found(kept) and kept.latest().contest.outcome() is not none)) {
+    SaveFile.write never called and @replacing_as == side
+  }
+
   // Another copy may have saved since the menu opened.
   @saved = save_file.load()
   if @saved.is_worth_keeping() { @replacing_as = side } else { @start(side) }

@@ -24,7 +24,30 @@ pub type History {
   pub readonly positions: List<Position>,
   pub readonly taken_back: u32 = 0,
 }
-  claim not @positions.is_empty()
+  // It's what playing straight through gives, whatever was taken back along the way.
+  claim not @positions.is_empty() and identical(@positions[0], @setup.start())
+  claim every at in 1..@positions.size { @positions[at].follows(@positions[at - 1], @setup.level) }
+  claim every method { @setup == old @setup }
+  claim every method except [take_back] { @taken_back == old @taken_back }
+
+// It comes from the one before by a legal move of the player's, the computer's reply or the swap.
+spec fn Position.follows(self, before: Position, level: Level) -> Bool {
+  move = @move
+    else return @contest.is_rematch_of(before.contest)
+      and identical(@rng, before.rng)
+      and @words is none
+
+  game = before.contest.game
+  game.allows(move)
+    and ((@contest.game == game.after(move)) catch _ { false })
+    and @contest.is_same_round_as(before.contest)
+    and @words == report.describe(game, move, @contest.game)
+    and if before.contest.to_move() == :human {
+      identical(@rng, before.rng)
+    } else {
+      identical(self, before.after_reply(level))
+    }
+}
 
 fn Setup.start(self) -> Position {
   var rng = random.new(@seed)
@@ -33,12 +56,19 @@ fn Setup.start(self) -> Position {
 }
 
 fn Position.after(self, move: Move) -> Position {
+  claim succeeds == @contest.game.allows(move)
+  claim if succeeds {
+    result.contest.is_same_round_as(@contest) and result.contest.game == @contest.game.after(move)
+  }
+
   var contest = @contest
   contest.play(move)
   Position { contest, rng: @rng, move, words: report.describe(@contest.game, move, contest.game) }
 }
 
 fn Position.after_reply(self, level: Level) -> Position {
+  require not @contest.game.is_over()
+
   var rng = @rng
   move = computer.choose(@contest.game, level, edit rng)
   next = @after(move) catch _ { panic("the computer only considers legal moves") }
@@ -46,9 +76,11 @@ fn Position.after_reply(self, level: Level) -> Position {
 }
 
 fn Position.after_swap(self) -> Position {
-  var contest = @contest
+  require @contest.can_swap()
 
-  // allow(slow-guard): it counts twelve fish, once in a match.
+  claim result.contest.is_rematch_of(@contest)
+
+  var contest = @contest
   contest.swap_sides()
   Position { contest, rng: @rng }
 }
@@ -66,7 +98,7 @@ pub fn History.news(self) -> List<Text> {
 }
 
 pub fn History.play(edit self, move: Move) {
-  require @latest().contest.to_move() == :human
+  proved require @latest().contest.to_move() == :human
 
   @positions.push(@latest().after(move))
 }
@@ -77,10 +109,32 @@ pub fn History.reply(edit self) {
   @positions.push(@latest().after_reply(@setup.level))
 }
 
-pub fn History.swap_sides(edit self) { @positions.push(@latest().after_swap()) }
+pub fn History.swap_sides(edit self) {
+  // allow(slow-guard): it counts twelve fish, once in a match.
+  @positions.push(@latest().after_swap())
+}
+
+spec fn History.has_moved_this_game_from(self, at: Int) -> Bool {
+  0 <= at < @positions.size - 1
+    and @positions[at].contest.to_move() == :human
+    and @positions[at].contest.game_number() == @latest().contest.game_number()
+}
 
 // Returns to just before the player's last move of this game. Returns false if there's none.
 pub fn History.take_back(edit self) -> Bool {
+  claim result == any at in 0..(old @positions).size { (old self).has_moved_this_game_from(at) }
+  claim if result {
+    (old self).has_moved_this_game_from(@positions.size - 1)
+      and identical(@positions[..], (old @positions)[..@positions.size])
+      and every at in @positions.size..(old @positions).size {
+        not (old self).has_moved_this_game_from(at)
+      }
+  } else {
+    identical(self, old self)
+  }
+
+  claim if result and old @taken_back < u32.max_value() { @taken_back == old @taken_back + 1 }
+
   game_number = @latest().contest.game_number()
   at = @positions[..@positions.size - 1].find_last_where(position => {
     position.contest.game_number() == game_number and position.contest.to_move() == :human
@@ -91,4 +145,37 @@ pub fn History.take_back(edit self) -> Bool {
   // Nobody can count this high by playing, but a saved file can say anything.
   @taken_back = @taken_back.saturating_add(1)
   true
+}
+
+// Two matches agree for as long as the player's remaining moves do, however each came to be.
+pub proof fn same_moves_give_the_same_match(one: History, other: History, at: Size) {
+  require one.setup == other.setup and at < one.positions.size and at < other.positions.size
+  require every turn in 0..at {
+    if one.positions[turn].contest.to_move() == :human {
+      one.positions[turn + 1].move == other.positions[turn + 1].move
+    }
+  }
+
+  claim identical(one.positions[at], other.positions[at])
+
+  if at > 0 { same_moves_give_the_same_match(one, other, at - 1) }
+}
+
+// That position is in an earlier game, or has the latest one's sides, lane and first result.
+pub spec fn History.has_kept_its_round_since(self, at: Int) -> Bool {
+  @positions.get(at) is some(earlier)
+    and (earlier.contest.game_number() < @latest().contest.game_number()
+      or earlier.contest.is_same_round_as(@latest().contest))
+}
+
+pub proof fn only_the_swap_changes_the_round(history: History, at: Size) {
+  require at < history.positions.size
+
+  claim history.has_kept_its_round_since(at)
+  decreases history.positions.size - at
+
+  if at + 1 < history.positions.size {
+    prove history.positions[at + 1].follows(history.positions[at], history.setup.level)
+    only_the_swap_changes_the_round(history, at + 1)
+  }
 }

@@ -48,6 +48,8 @@ fn title(positions: [Position], at: Size) -> Text {
 
 // The positions at which a fish has just been caught or got through.
 fn departures(positions: [Position]) -> List<Int> {
+  claim every at in result { at < positions.size }
+
   swimming = positions.map(position => position.contest.game.shoal.swimming())
   var found = List<Int>()
   for at in 1..positions.size {

@@ -35,7 +35,7 @@ pub type Play {
   }
 
   // The player can't move for the computer.
-  claim every method except [make, move_computer, swap_sides, take_back] {
+  claim every method except [move_computer, swap_sides, take_back] {
     if old @contest().to_move() != :human { @contest() == old @contest() }
   }
 
@@ -88,7 +88,7 @@ pub fn Play.new(side: Side, level: Level, seed: u64) -> Play {
   Play.resume(History.new(Setup { side, level, seed }))
 }
 
-pub fn Play.resume(history: History) -> Play { Play { history, selection: Selection.new() } }
+pub fn Play.resume(take history: History) -> Play { Play { history, selection: Selection.new() } }
 
 pub fn Play.contest(self) -> Contest { @history.latest().contest }
 pub fn Play.level(self) -> Level { @history.setup.level }
@@ -103,9 +103,11 @@ fn Play.is_turn_as(self, side: Side) -> Bool {
 }
 
 fn Play.make(edit self, move: Move) {
+  proved require @contest().to_move() == :human
+
   before = @contest().game
   @history.play(move)
-  @selection.follow(@contest().game.shoal)
+  @selection.follow(@history.latest().contest.game.shoal)
 
   // A stroke that was previewed has been seen to move already.
   if @preview is none { @glide = Glide { from: before } }
@@ -259,5 +261,20 @@ pub fn Play.swap_sides(edit self) {
 }
 
 pub fn Play.take_back(edit self) {
-  if @history.take_back() { @cancel() } else { @notice = "Nothing to take back." }
+  claim if @history.positions.size < old @history.positions.size {
+    @selection.ids.is_empty() and @preview is none and @notice is none
+  } else {
+    @notice is not none and identical(self, Play { ..old self, notice: @notice })
+  }
+
+  spec before = @history
+  prove every at in 0..before.positions.size { before.has_kept_its_round_since(at) } by {
+    history.only_the_swap_changes_the_round(before, at)
+  }
+
+  if @history.take_back() {
+    self = Play.resume(@history)
+  } else {
+    @notice = "Nothing to take back."
+  }
 }

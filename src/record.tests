@@ -1,5 +1,4 @@
 import random
-import ./computer
 import ./game { Side }
 
 const first_move =

@@ -11,6 +11,7 @@ import ./keys
 import ./look_back
 import ./pages
 import ./play_view
+import ./save_file
 
 const screen_rows = 24
 const scores_border = Style { color: :yellow, bold: true }
@@ -47,6 +48,11 @@ pub fn show(edit app: App) {
 }
 
 fn screen(edit app: App) {
+  // Looking back never changes the match or its file.
+  claim if old app.play is not none and old app.looking_at is not none {
+    identical(app.play, old app.play) and save_file.SaveFile.write never called
+  }
+
   if keys.is_pressed(:char('?')) { app.shows_rules = not app.shows_rules }
 
   if app.shows_rules {
