@@ -174,8 +174,5 @@ pub proof fn only_the_swap_changes_the_round(history: History, at: Size) {
   claim history.has_kept_its_round_since(at)
   decreases history.positions.size - at
 
-  if at + 1 < history.positions.size {
-    prove history.positions[at + 1].follows(history.positions[at], history.setup.level)
-    only_the_swap_changes_the_round(history, at + 1)
-  }
+  if at + 1 < history.positions.size { only_the_swap_changes_the_round(history, at + 1) }
 }

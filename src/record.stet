@@ -67,7 +67,6 @@ pub proof fn what_opens_is_what_was_saved(saved: History, at: Size) {
   }
 
   prove json.try_decode<Record>(encode(saved)) == Record.of(saved)
-  prove has_moves(saved, Record.of(saved).moves)
 
   if replay(Record.of(saved)) is some(opened) { same_moves_give_the_same_match(opened, saved, at) }
 }
