@@ -39,12 +39,13 @@ There are none.
 - The computer swims its last fish out as soon as one move can do it.
 - A `!` goes by the jaw's reach alone, so it shows even where another fish would block that stroke. The marks are hidden for the quarter of a second in which a move glides.
 - The news shows the last two moves, or only the last once the game is over.
-- Each `u` that works counts as one move taken back, with or without a reply. "Nothing to take back." leaves a pick or a preview as it was.
+- Each `u` that works counts as one move taken back, with or without a reply. The count stops at 4,294,967,295, which only an edited file can reach. "Nothing to take back." leaves a pick or a preview as it was.
 - Looking back draws each board as play did, so it has the `!` marks in the game where I led the shoal.
 - Like the other keys of play, `u` and `v` do nothing behind the rules page or a question.
 - A saved match is legally played only if each of the computer's moves is the one that its seed and level give.
+- Anything but an ordinary file of at most a megabyte can't be read. A whole match takes under 10 KB.
 - The file is read when the menu opens, and again at `s`, `f` or `c`, in case another copy has saved since.
 - A match is unfinished until its second game is over. A finished one is replaced without asking.
 - Continuing and quitting don't write the file.
 - With no home folder and no `--save`, there's no saved match, and every save fails.
-- "Not saved" shows on every screen, even the menu, which offers what the file really holds. Quitting a finished match never asks.
+- "Not saved" shows on every screen, even the menu, which offers what the file really holds. Continuing from that file clears it. Quitting a finished match never asks.

@@ -5,8 +5,9 @@ A hunting game for the terminal. Twelve sawfish try to get upstream past a spino
     stet build
     tmp/main              # needs a terminal of at least 80 by 24
     tmp/main --seed 3     # repeats the same start, and the same replies to the same moves
+    tmp/main --save FILE  # keeps the match there, and not in ~/.spinosaurus-match
 
-On the menu, `s` starts as the spinosaurus, `f` starts as the fish, and `1` to `3` set the computer's level. `?` shows the rules and `q` quits. On every screen, a capital does what its small letter does, so Caps Lock can stay on.
+On the menu, `s` starts as the spinosaurus, `f` starts as the fish, `c` continues a saved match, and `1` to `3` set the computer's level. `?` shows the rules and `q` quits. On every screen, a capital does what its small letter does, so Caps Lock can stay on.
 
 ## How to play
 
@@ -24,12 +25,19 @@ The river is 11 squares long and 7 wide, and upstream is to the right. In each t
 
 Two fish sent toward one square both stay put. So does a fish that's sent out of the river, into the hunter, or to a square that held a fish before the stroke.
 
+## Take back, look back and continue
+
+- `u` takes back your last move and any reply, as far as your first move of this game. It reopens a game that's over. The same move gets the same reply again. The scores count your take-backs, which don't affect who wins.
+- `v` looks back through both games. Left and Right step, and Up and Down jump to the previous and next catch or escape. Esc or `v` returns to play.
+- The match is saved when it starts, and after every move, swap and take-back. `c` continues it at its own level, with the replies that it would have got anyway. A new match asks before it replaces an unfinished one, or a file that can't be read. If two copies share a file, the last save wins.
+- If a save fails, play goes on, and "Not saved" shows until one succeeds. Only then does quitting in mid-match ask first.
+
 ## What's proved
 
 These hold for every position and every move. Unless it says so, a proof doesn't rule out a panic.
 
 **The fish**
-- Caught, escaped and swimming fish total twelve. A fish that's caught or has escaped stays so.
+- Caught, escaped and swimming fish total twelve. No move brings back a fish that's caught or has escaped.
 - A fish is caught when the jaw lands on it, and in no other way.
 - A stroke moves a fish only along the flow from before the stroke, to a square that was empty then. It does move it if nothing is in the way and no other fish is sent there.
 - Two fish pushed toward one square both stay put, and neither is caught.
@@ -54,7 +62,7 @@ These hold for every position and every move. Unless it says so, a proof doesn't
 - Playing a move changes neither that result, nor the sides, nor the starting lane.
 - It has a result exactly when its second game is over, and the higher number of escapes wins.
 - It has the side and the level that it was started with, and the computer's search is given that level on every move. The search always ends, has a move to consider until the game is over, and chooses a legal one.
-- Each action of yours or the computer's makes at most one move, under the same rules. You can't move for the computer.
+- Apart from the swap and a take-back, each action of yours or the computer's makes at most one move, under the same rules. You can't move for the computer.
 - In your turn, a legal move is accepted. A refused one leaves a notice, and doesn't use up the turn.
 - Your swim moves every fish that's picked, and no other.
 - Picking fish, dropping them, or swimming with none picked never uses up the turn.
@@ -62,7 +70,16 @@ These hold for every position and every move. Unless it says so, a proof doesn't
 - A preview and the news of that stroke get the same words, worked out from the real positions before and after it.
 - While your shoal chooses its move, no pick or notice switches off the `!` marks. Drawing them is only tested.
 
-The compiler also checks that only `main` draws from the system's random numbers, and that every key is listened for through the one module that ignores case.
+**Remembering it**
+- Every position of a match follows from the one before by a legal move or the swap, back to the start. That includes a match that's opened from any file at all.
+- The side, the level, the seed and your remaining moves decide every position, every reply and the words of every move, whatever you took back, and whenever you continued.
+- A take-back returns to just before your last move of this game, with nothing picked or previewed, and adds one to the count, up to 4,294,967,295. If you have no such move, it only leaves a notice.
+- Looking back changes nothing in the match, and never writes its file.
+- If what the game saved opens, it's the same match, with the same history and take-back count. That it does open is only tested.
+- Working out the match from a file's bytes always ends, and can't panic outside the computer's search, which only gets legal positions.
+- If `s` or `f` finds an unfinished match or a file that can't be read, it asks, and writes nothing.
+
+The compiler also checks that only `main` draws from the system's random numbers, that only one module uses files, and that every key is listened for through the one module that ignores case.
 
 ## What's checked as it runs
 
@@ -79,6 +96,9 @@ The proofs stop at the actions, such as "swim upstream", and at the position tha
 - That the `!` marks appear on the right squares once a move has glided to rest. Tests read them after each pick in whole games.
 - That `--seed` repeats a match, and that the hunter's lane varies between matches.
 - How well the computer plays, and how far each level looks ahead. It's proved to score swimming its last fish out above leaving any in the river, but that it then does so is only tested.
+- What a look back shows, and where its keys lead. Tests step and jump through whole matches.
+- That every change is saved, what the menu says of the file, when "Not saved" shows, and what the answers to the two questions do. Tests also play whole matches with random take-backs, looks back and restarts, and compare them with playing straight through.
+- Reading and writing the file itself. Tests run the program on a simulated disk, with kills, power cuts, failures and two copies at once.
 - That nothing else panics.
 
 Random games are also compared with a separate, plain version of the rules.
