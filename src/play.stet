@@ -261,6 +261,7 @@ pub fn Play.swap_sides(edit self) {
 }
 
 pub fn Play.take_back(edit self) {
+  claim History.take_back.calls.size == 1
   claim if @history.positions.size < old @history.positions.size {
     @selection.ids.is_empty() and @preview is none and @notice is none
   } else {

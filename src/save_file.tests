@@ -89,7 +89,7 @@ test "when two copies share a file, the last save wins, whole" with scenarios {
     simulate(only: [], () => {
       one.type_text(" ")
       other.type_text("tt")
-      wait(1m)
+      wait(2s)
     })
 
     expect saved_match().latest().contest.game.turns_left == 39
