@@ -12,7 +12,7 @@ There are none.
 6. The shoal moves one fish or one touching line, and goes farther than a square only by riding the wake, through clear water.
 7. The match is fair: both games start alike, the computer plays by my rules, every game ends, and whoever got more fish through wins.
 8. The hunter never turns twice running.
-9. The computer plays at the chosen level, and a seed repeats the same start and the same replies to the same moves.
+9. The computer plays the whole first game at the menu's level, and the whole second at the level that the scores showed when I swapped. A seed repeats the same start, and the same replies to the same moves at the same levels.
 10. Typing any of my letters as capitals never changes what happens, on any screen. The one exception is the terminal's own sequences, below.
 11. What a preview says of a stroke is what the news says once I've made it, and is what the stroke does.
 12. The `!` marks show while the shoal chooses its move, whatever is picked.
@@ -20,6 +20,7 @@ There are none.
 14. Looking back never changes the match or its file.
 15. No saved file, whatever it holds, crashes the game or opens a position that legal play can't reach.
 16. A file that holds an unfinished match, or can't be read, is replaced by a new match only after I answer `y`.
+17. Only the level that's shown at the swap counts. If it's the first game's, the match goes move for move as if I had never chosen.
 
 ## Other rules
 - The fish start in the two downstream columns, on every lane but the middle one. The hunter starts facing them, with its sail in the eighth column, in a lane that's drawn once for the match and is never along a bank.
@@ -42,7 +43,10 @@ There are none.
 - Each `u` that works counts as one move taken back, with or without a reply. The count stops at 4,294,967,295, which only an edited file can reach. "Nothing to take back." leaves a pick or a preview as it was.
 - Looking back draws each board as play did, so it has the `!` marks in the game where I led the shoal.
 - Like the other keys of play, `u` and `v` do nothing behind the rules page or a question.
-- A saved match is legally played only if each of the computer's moves is the one that its seed and level give.
+- Each change of the next game's level is saved, so the choice outlasts quitting and continuing, as it does a look back.
+- Reopening the first game with `u` drops that choice, so the next scores name the first game's level again.
+- In a look back, the top row names the level of the game that I'm looking at. The menu's `c` names the level of the game that it would continue, which is the first until the swap.
+- A saved match is legally played only if each of the computer's moves is the one that its seed and that game's level give, and no other level was chosen before the first game was over.
 - Anything but an ordinary file of at most a megabyte can't be read. A whole match takes under 10 KB.
 - The file is read when the menu opens, and again at `s`, `f` or `c`, in case another copy has saved since.
 - A match is unfinished until its second game is over. A finished one is replaced without asking.
