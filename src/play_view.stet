@@ -126,7 +126,7 @@ fn prompt(play: Play) -> Str {
   if play.contest().to_move() == :computer { return "The computer is moving…" }
   match play.contest().human_side {
     :hunter if play.preview is none => "Choose a stroke, to see what it would do."
-    :hunter => "Press the same key again, or Enter, to make this stroke. Esc takes it back."
+    :hunter => "Press the same key again, or Enter, to make this stroke. Esc drops it."
     :shoal if play.selection.ids.is_empty() =>
       "Type a fish's letter, or the letters at both ends of a touching line."
     :shoal if play.can_ride() => "You're in the wake! Press r to ride it three squares upstream."

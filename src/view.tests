@@ -288,7 +288,7 @@ fn Screen.pieces(self) -> Text {
   picture.lines().map(line => line.trim_end()).join("\n")
 }
 
-test "a preview draws the position after the stroke, and Esc takes it back" {
+test "a preview draws the position after the stroke, and Esc drops it" {
   var seen = Screen.new()
   seen.press("1s")
   seen.settle()
@@ -1041,4 +1041,9 @@ test "the rules explain the marks and the keys that remember, with nothing cut o
     "c       Continue",
   ])
   expect seen.text.contains("Esc back") and not seen.text.contains("…")
+}
+
+test "a preview's prompt says that Esc drops it" {
+  prompt = screen_after(["s", "l"]).text.lines()[21]
+  expect prompt == "Press the same key again, or Enter, to make this stroke. Esc drops it."
 }
