@@ -2,14 +2,15 @@
 import extra/term_ui as ui
 import extra/tui { Style }
 import ./board { Scene }
-import ./history { Position }
+import ./history { History, Position }
 import ./keys
 import ./play_view
 
 // Shows the position at `at`, and returns the one to show next, or none to return to play.
-pub fn show(positions: [Position], at: Size) -> Size? {
-  claim if result is some(next) { next < positions.size }
+pub fn show(history: History, at: Size) -> Size? {
+  claim if result is some(next) { next < history.positions.size }
 
+  positions = history.positions
   contest = positions[at].contest
   scene = Scene {
     game: contest.game,
@@ -17,7 +18,7 @@ pub fn show(positions: [Position], at: Size) -> Size? {
     shows_danger: contest.human_side is :shoal,
   }
 
-  play_view.header(title(positions, at), contest)
+  play_view.header(title(positions, at), contest, history.setup.level)
   ui.canvas(height: :fixed(board.height), (edit frame) => board.draw(edit frame, scene))
   if positions[at].words is some(words) { ui.text(words) }
   ui.spacer()

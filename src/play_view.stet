@@ -2,6 +2,7 @@
 import extra/term_ui as ui
 import extra/tui { Key, Style }
 import ./board { Scene }
+import ./computer { Level }
 import ./contest { Contest }
 import ./game { Side }
 import ./keys
@@ -16,6 +17,7 @@ pub const computer_pause = 450ms
 
 const frame_time = 45ms
 const warning_turns = 5
+const title_width = 41
 
 const arrows: [(Key, Direction, Swim); 4] = [
   (:right, :upstream, :upstream),
@@ -36,7 +38,8 @@ table key_help(side: Side) -> Str {
 
 pub fn show(edit play: Play) {
   contest = play.contest()
-  header("Game {contest.game_number()} of 2: you are {side_name(contest.human_side)}", contest)
+  title = "Game {contest.game_number()} of 2: you are {side_name(contest.human_side)}"
+  header(title, contest, play.level())
   ui.canvas(height: :fixed(board.height), (edit frame) => board.draw(edit frame, scene(play)))
   news(play)
   if play.glide is not none and ui.every("glide", frame_time) { play.advance_glide() }
@@ -64,10 +67,11 @@ pub fn show(edit play: Play) {
   }
 }
 
-pub fn header(title: Str, contest: Contest) {
+pub fn header(title: Str, contest: Contest, level: Level) {
   game = contest.game
   ui.row(() => {
-    ui.label(title, style: Style { bold: true })
+    ui.label(title, style: Style { bold: true }, width: :fixed(title_width))
+    ui.label("Level {level.name}")
     ui.spacer()
     style = Style { color: if game.turns_left <= warning_turns { :red } else { :usual } }
     ui.label("{game.turns_left.with_noun("turn", "turns")} until night", style: style)

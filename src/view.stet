@@ -59,7 +59,7 @@ fn screen(edit app: App) {
     pages.how_to_play()
     if keys.is_pressed(:escape) { app.shows_rules = false }
   } else if app.play is some(play) and app.looking_at is some(at) {
-    app.looking_at = look_back.show(play.history.positions, at)
+    app.looking_at = look_back.show(play.history, at)
   } else if edit app.play is some(play) {
     length = play.history.positions.size
     play_view.show(edit play)

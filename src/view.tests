@@ -1047,3 +1047,16 @@ test "a preview's prompt says that Esc drops it" {
   prompt = screen_after(["s", "l"]).text.lines()[21]
   expect prompt == "Press the same key again, or Enter, to make this stroke. Esc drops it."
 }
+
+fn Screen.expect_level(self, level: Level) {
+  expect @text.lines()[0].contains("  Level {level.name}  ")
+}
+
+test "the top row names the level, in play and in a look back" {
+  (digit, level) = each(("1", Level.easy), ("", Level.normal), ("3", Level.hard))
+  var seen = screen_after([digit, "s"])
+  seen.expect_level(level)
+  seen.expect_to_say(["Game 1 of 2: you are the spinosaurus  ", "  40 turns until night"])
+  seen.press("v")
+  seen.expect_level(level)
+}
