@@ -5,7 +5,8 @@ import ./contest { Contest }
 import ./game { Move, Side }
 import ./report
 
-// These and the player's moves decide the whole match. `side` is the player's in the first game.
+// These, the second game's level and the player's moves decide the whole match. `side` is the
+// player's in the first game, and `level` is the computer's in that game.
 pub data Setup { side: Side, level: Level, seed: u64 }
 
 pub data Position {
@@ -23,12 +24,26 @@ pub type History {
   pub readonly setup: Setup,
   pub readonly positions: List<Position>,
   pub readonly taken_back: u32 = 0,
+
+  // This is the first game's level, until the player chooses another between the games.
+  pub readonly second_level: Level,
 }
   // It's what playing straight through gives, whatever was taken back along the way.
   claim not @positions.is_empty() and identical(@positions[0], @setup.start())
-  claim every at in 1..@positions.size { @positions[at].follows(@positions[at - 1], @setup.level) }
+  claim every at in 1..@positions.size {
+    @positions[at].follows(@positions[at - 1], @level_at(at - 1))
+  }
   claim every method { @setup == old @setup }
   claim every method except [take_back] { @taken_back == old @taken_back }
+
+  // No choice of level stands while the first game is open, and none is made after the swap.
+  claim if @latest().contest.game_number() == 1 and not @latest().contest.game.is_over() {
+    @second_level == @setup.level
+  }
+
+  claim every method {
+    if old @latest().contest.game_number() == 2 { @second_level == old @second_level }
+  }
 
 // It comes from the one before by a legal move of the player's, the computer's reply or the swap.
 spec fn Position.follows(self, before: Position, level: Level) -> Bool {
@@ -86,10 +101,17 @@ fn Position.after_swap(self) -> Position {
 }
 
 pub fn History.new(setup: Setup, taken_back: u32 = 0) -> History {
-  History { setup, positions: [setup.start()], taken_back }
+  History { setup, positions: [setup.start()], taken_back, second_level: setup.level }
 }
 
 pub fn History.latest(self) -> read Position { @positions[@positions.size - 1] }
+
+// The level of the game that this position is in.
+pub fn History.level_at(self, at: Size) -> Level {
+  if @positions[at].contest.game_number() == 1 { @setup.level } else { @second_level }
+}
+
+pub fn History.level(self) -> Level { @level_at(@positions.size - 1) }
 
 // This game's last two moves, in words.
 pub fn History.news(self) -> List<Text> {
@@ -106,7 +128,13 @@ pub fn History.play(edit self, move: Move) {
 pub fn History.reply(edit self) {
   require @latest().contest.to_move() == :computer
 
-  @positions.push(@latest().after_reply(@setup.level))
+  @positions.push(@latest().after_reply(@level()))
+}
+
+pub fn History.choose_second_level(edit self, level: Level) {
+  proved require @latest().contest.can_swap()
+
+  @second_level = level
 }
 
 pub fn History.swap_sides(edit self) {
@@ -141,15 +169,18 @@ pub fn History.take_back(edit self) -> Bool {
   }) else return false
 
   @positions.truncate(at + 1)
+  if game_number == 1 { @second_level = @setup.level }
 
   // Nobody can count this high by playing, but a saved file can say anything.
   @taken_back = @taken_back.saturating_add(1)
   true
 }
 
-// Two matches agree for as long as the player's remaining moves do, however each came to be.
+// Two matches agree for as long as the levels and the player's remaining moves do, however each
+// came to be.
 pub proof fn same_moves_give_the_same_match(one: History, other: History, at: Size) {
   require one.setup == other.setup and at < one.positions.size and at < other.positions.size
+  require one.level_at(at) == other.level_at(at)
   require every turn in 0..at {
     if one.positions[turn].contest.to_move() == :human {
       one.positions[turn + 1].move == other.positions[turn + 1].move

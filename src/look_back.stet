@@ -18,7 +18,7 @@ pub fn show(history: History, at: Size) -> Size? {
     shows_danger: contest.human_side is :shoal,
   }
 
-  play_view.header(title(positions, at), contest, history.setup.level)
+  play_view.header(title(positions, at), contest, history.level_at(at))
   ui.canvas(height: :fixed(board.height), (edit frame) => board.draw(edit frame, scene))
   if positions[at].words is some(words) { ui.text(words) }
   ui.spacer()

@@ -93,7 +93,7 @@ fn saved_match(saved: Saved) {
       turns = contest.game.turns_left.with_noun("turn", "turns")
       ending = if contest.outcome() is none { "" } else { ", and the match is over" }
       ui.label("c   Continue game {contest.game_number()} as {side_name(contest.human_side)}")
-      ui.label("    Level {history.setup.level.name}, {turns} left{ending}")
+      ui.label("    Level {history.level().name}, {turns} left{ending}")
     }
     :unreadable =>
       ui.label("The saved match can't be read.", style: Style { color: :red, bold: true })

@@ -23,8 +23,8 @@ pub type Play {
   // Why the player's last key did nothing.
   pub readonly notice: Text? = none,
 }
-  // The level holds for both games.
-  claim every method { @level() == old @level() }
+  // A level holds for the whole of its game.
+  claim every method except [swap_sides] { @level() == old @level() }
 
   // Nothing but the swap leads from one game to the other.
   claim every method except [swap_sides] { @contest().is_same_round_as(old @contest()) }
@@ -91,7 +91,7 @@ pub fn Play.new(side: Side, level: Level, seed: u64) -> Play {
 pub fn Play.resume(take history: History) -> Play { Play { history, selection: Selection.new() } }
 
 pub fn Play.contest(self) -> Contest { @history.latest().contest }
-pub fn Play.level(self) -> Level { @history.setup.level }
+pub fn Play.level(self) -> Level { @history.level() }
 
 fn Play.is_turn_as(self, side: Side) -> Bool {
   claim result
@@ -240,7 +240,7 @@ pub fn Play.advance_glide(edit self) {
 pub fn Play.move_computer(edit self) {
   require @contest().to_move() == :computer
 
-  // The computer chooses in the real position, at the match's level.
+  // The computer chooses in the real position, at this game's level.
   claim before computer.choose(game, level, _) {
     game == old @contest().game and level == old @level()
   }
@@ -255,6 +255,7 @@ pub fn Play.move_computer(edit self) {
 
 pub fn Play.swap_sides(edit self) {
   claim @contest().is_rematch_of(old @contest())
+  claim @level() == old @history.second_level
 
   @history.swap_sides()
   @cancel()

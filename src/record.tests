@@ -44,10 +44,12 @@ test "a match with take-backs reopens as it was, wherever it was left" (
   var history = History.new(Setup { side, level: :easy, seed }), rng = random.new(seed)
   for _ in 0..steps {
     if rng.below(12) == 0 { _ = history.take_back() } else { history.advance(edit rng) }
+    if history.latest().contest.can_swap() { history.choose_second_level(Level.all[rng.below(3)]) }
   }
 
   opened = decode(encode(history)) else panic("it didn't open")
   expect opened.setup == history.setup and opened.taken_back == history.taken_back
+  expect opened.second_level == history.second_level
   expect opened.positions.map(one => (one.contest, one.rng.stand_in(), one.words))
     == history.positions.map(one => (one.contest, one.rng.stand_in(), one.words))
 }
@@ -84,4 +86,42 @@ test "no count in a file can crash a take-back" {
   var history = decode(file_with(`"wait"`, "4294967295")) else panic("it didn't open")
   expect history.take_back()
   expect decode(encode(history)) is not none
+}
+
+fn with_second_level(contents: Str, name: Str) -> Text {
+  contents.trim_suffix(`}`) + `,"second_level":"` + name + `"}`
+}
+
+test "each reply is at its own game's level, and the match reopens with both levels" {
+  set_time_limit(120s)
+  (first, second) = (each(Level.all), each(Level.all))
+  var history = History.new(Setup { side: each(Side.all), level: first, seed: 3 })
+  var rng = random.new(1), level = first
+  while history.latest().contest.outcome() is none {
+    contest = history.latest().contest
+    if contest.can_swap() {
+      history.choose_second_level(second)
+      level = second
+    }
+
+    var reply_rng = copy history.latest().rng
+    history.advance(edit rng)
+    if contest.to_move() == :computer {
+      expect history.latest().move == computer.choose(contest.game, level, edit reply_rng)
+    }
+  }
+
+  // At one level, the file is as the first version wrote it.
+  contents = encode(history)
+  expect contents.ends_with(`],"taken_back":0}`) == (first == second)
+  opened = decode(contents) else panic("it didn't open")
+  expect opened.level_at(0) == first and opened.level() == second
+  expect opened.latest().contest == history.latest().contest
+}
+
+test "a second level is refused if it's too early, isn't a level, or isn't the one that replied" {
+  expect decode(with_second_level(file_with(each("", `"wait"`)), "hard")) is none
+  contents = encode(whole_match(:shoal))
+  expect decode(with_second_level(contents, "easy")) is not none
+  expect decode(with_second_level(contents, each("hard", "brutal"))) is none
 }
