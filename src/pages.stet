@@ -14,7 +14,7 @@ const spinosaurus: [Str; 6] = [
   `                  '-//-----------\\---''   ''''---''`,
 ]
 
-const rules: [(Str, Str); 11] = [
+const rules: [(Str, Str); 12] = [
   (
     "Aim",
     "Twelve sawfish try to swim off the right edge before night falls, in 40 turns. Play both sides. Whoever gets more fish through wins.",
@@ -47,6 +47,7 @@ const rules: [(Str, Str); 11] = [
   ("u", "Take back your last move and its reply, as far as this game's start."),
   ("v", "Look back: Left and Right step, Up and Down find catches and escapes."),
   ("c", "Continue from the menu. The match is saved after every move."),
+  ("1-3", "Between the games, choose the next game's level: easy, normal or hard."),
 ]
 
 const flow_diagram: [Str; 3] = [

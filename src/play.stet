@@ -253,6 +253,15 @@ pub fn Play.move_computer(edit self) {
   @notice = none
 }
 
+pub fn Play.choose_second_level(edit self, level: Level) {
+  proved require @contest().can_swap()
+
+  // Choosing draws on no random numbers, and leaves no trace of an earlier choice.
+  claim @history.second_level == level and identical(@history.positions, old @history.positions)
+
+  @history.choose_second_level(level)
+}
+
 pub fn Play.swap_sides(edit self) {
   claim @contest().is_rematch_of(old @contest())
   claim @level() == old @history.second_level

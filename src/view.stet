@@ -61,11 +61,12 @@ fn screen(edit app: App) {
   } else if app.play is some(play) and app.looking_at is some(at) {
     app.looking_at = look_back.show(play.history, at)
   } else if edit app.play is some(play) {
-    length = play.history.positions.size
+    (length, second_level) = (play.history.positions.size, play.history.second_level)
     play_view.show(edit play)
     if keys.is_pressed(:char('v')) { app.looking_at = play.history.positions.size - 1 }
     if play.contest().can_swap() {
       scores(play.history, "The first game is over. Press s to swap sides.")
+      if pressed_level() is some(level) { play.choose_second_level(level) }
       if keys.is_pressed(:char('s')) { play.swap_sides() }
     } else if play.contest().outcome() is some(outcome) {
       scores(play.history, "{verdict(outcome)} Press n for a new one, or q to quit.")
@@ -73,18 +74,25 @@ fn screen(edit app: App) {
     }
 
     // A move, a swap and a take-back each change the length, and a pass handles only one of them.
-    if play.history.positions.size != length { app.save() }
+    if play.history.positions.size != length or play.history.second_level != second_level {
+      app.save()
+    }
   } else {
     menu(edit app)
   }
 }
 
-fn menu(edit app: App) {
-  pages.menu(app.level, app.saved)
+fn pressed_level() -> Level? {
   for at, digit in "123".char_list() {
-    if keys.is_pressed(:char(digit)) { app.level = Level.all[at] }
+    if keys.is_pressed(:char(digit)) { return Level.all[at] }
   }
 
+  none
+}
+
+fn menu(edit app: App) {
+  pages.menu(app.level, app.saved)
+  if pressed_level() is some(level) { app.level = level }
   if keys.is_pressed(:char('s')) { app.start_or_ask(:hunter) }
   if keys.is_pressed(:char('f')) { app.start_or_ask(:shoal) }
   if app.saved is :found(_) and keys.is_pressed(:char('c')) { app.resume() }
@@ -111,7 +119,8 @@ fn scores(history: History, headline: Str) {
       result: Text = if contest.shoal_of(player) is some(fish) {
         "{fish.escaped()} got through, {fish.caught()} caught, {fish.swimming()} still swimming"
       } else {
-        "swims next"
+        // The choice shares this row, since long news leaves it none of its own.
+        "swims next        Next game: {history.second_level.name} (1-3 to change)"
       }
 
       ui.label("{name.pad_end(19)}{result}")

@@ -1032,13 +1032,14 @@ test "a new match asks about one that another copy has saved since the menu open
   seen.expect_to_say(["Replace the saved match?"])
 }
 
-test "the rules explain the marks and the keys that remember, with nothing cut off" {
+test "the rules explain the marks, the keys that remember and the levels, with nothing cut off" {
   seen = screen_after(["?"])
   seen.expect_to_say([
     "!       These marks",
     "u       Take back",
     "v       Look back",
     "c       Continue",
+    "1-3     Between the games, choose the next game's level: easy, normal or hard.",
   ])
   expect seen.text.contains("Esc back") and not seen.text.contains("…")
 }
@@ -1059,4 +1060,103 @@ test "the top row names the level, in play and in a look back" {
   seen.expect_to_say(["Game 1 of 2: you are the spinosaurus  ", "  40 turns until night"])
   seen.press("v")
   seen.expect_level(level)
+}
+
+// The first game's scores, after waiting it out as the shoal at normal.
+fn first_scores(file: MemoryFile = MemoryFile {}) -> Screen {
+  var seen = screen_after(["f"], file)
+  seen.expect_level(:normal)
+  seen.press_until(" ", "Next game: normal (1-3 to change)")
+  seen
+}
+
+fn Screen.expect_reply(edit self, keys: Str, reply: Str) {
+  @take_turn(keys)
+  expect @news().ends_with(reply)
+}
+
+test "3 at the scores makes the second game hard, for this match alone" {
+  var seen = first_scores()
+  seen.session.send_keys("3")
+  seen.render()
+  seen.expect_to_say(["Next game: hard (1-3 to change)"])
+  seen.expect_level(:normal)
+  seen.take_turn("s")
+  seen.expect_level(:hard)
+  for keys in ["{down}{down}", "ll"] { seen.take_turn(keys) }
+  seen.expect_reply("{down}{down}", "Fish D swims north.")
+  seen.expect_reply("tt", "The line ABC swims upstream.")
+
+  seen.press_until("tt", "The computer wins the match.")
+  seen.settle()
+  ended = copy seen
+  seen.press("1")
+  seen.expect_same_as(ended)
+  expect not seen.text.contains("Next game")
+  seen.press("n")
+  expect seen.highlighted == ["2 normal"]
+  seen.press("f")
+  seen.expect_level(:normal)
+  seen.press_until(" ", "Next game: normal")
+}
+
+test "choosing the first game's level again is the same as never choosing" {
+  var seen = first_scores(), straight = first_scores()
+  for (digit, name) in [("3", "hard"), ("1", "easy"), ("2", "normal")] {
+    seen.press(digit)
+    seen.expect_to_say(["Next game: {name} (1-3 to change)"])
+    seen.expect_level(:normal)
+  }
+
+  opening: List<Text> = ["s", down + down, "ll", down + down]
+  for turn in 0..=40 {
+    seen.take_turn(opening.get(turn) else "tt")
+    straight.take_turn(opening.get(turn) else "tt")
+    seen.expect_same_as(straight)
+    seen.expect_level(:normal)
+    expect seen.file.contents == straight.file.contents
+    if turn == 3 { expect seen.news().ends_with("The line DEF swims upstream.") }
+    if turn == 4 { expect seen.news().ends_with("The line JKL swims upstream.") }
+  }
+}
+
+test "the computer hunts at the chosen level too" {
+  (lunges, paddles) = ("The spinosaurus lunges.", "The spinosaurus paddles.")
+  (digit, replies, caught) = each(
+    ("1", [lunges, lunges, "The spinosaurus paddles. B is caught!"], 1),
+    ("2", [lunges, lunges, "The spinosaurus backs up."], 0),
+    ("", [lunges, paddles, paddles], 0),
+  )
+
+  var seen = screen_after(["3", "s"])
+  seen.press_until("tt", "Next game: hard (1-3 to change)")
+  seen.expect_to_say(["Computer's shoal:  9 got through"])
+  seen.take_turn("{digit}sa")
+  for reply in replies { seen.expect_reply(right, reply) }
+  seen.expect_to_say(["Caught {caught}"])
+}
+
+test "3 during the first game doesn't change how the computer plays" {
+  var seen = screen_after(["f", "3", "a", right, right])
+  seen.expect_reply(right, "The spinosaurus backs up.")
+  seen.expect_level(:normal)
+}
+
+test "the digits do nothing elsewhere in a match" {
+  place = each(
+    Place.shoal, :fish_picked, :hunter, :preview, :computer_moving, :first_game_over, :match_over,
+  )
+  var seen = screen_at(place)
+  if place is :first_game_over { seen.press("s") }
+  var untouched = copy seen
+  seen.take_turn("123")
+  untouched.take_turn("")
+  seen.expect_same_as(untouched)
+  expect seen.file == untouched.file
+}
+
+test "no level is chosen behind the rules, a question or a look back, or by another digit" {
+  var seen = first_scores(unwritable)
+  for keys in [each("?", "q", "v"), "1", "\x1b", "4", "0"] { seen.press(keys) }
+  seen.expect_to_say(["Next game: normal (1-3 to change)"])
 }
