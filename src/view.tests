@@ -962,10 +962,16 @@ test "after any detours, a match is what its remaining moves give straight throu
   set_time_limit(120s)
   var seen = Screen.new(seed), rng = random.new(seed), taken_back = 0, moves_this_game = 0
   var remaining: List<Text> = [if seed % 2 == 0 { "1s" } else { "1f" }]
+  swap_keys = ["s", "1s", "2s", "3s"][rng.below(4)]
   seen.press(remaining[0])
   while seen.contest().outcome() is none {
     game = seen.contest().game
-    keys = if game.is_over() { "s" } else { keys_for(game, computer.choose(game, :easy, edit rng)) }
+    keys: Text = if game.is_over() {
+      swap_keys
+    } else {
+      keys_for(game, computer.choose(game, :easy, edit rng))
+    }
+
     moves_this_game = if game.is_over() { 0 } else { moves_this_game + 1 }
     remaining.push(keys)
     seen.session.send_keys(keys)
@@ -1159,4 +1165,82 @@ test "no level is chosen behind the rules, a question or a look back, or by anot
   var seen = first_scores(unwritable)
   for keys in [each("?", "q", "v"), "1", "\x1b", "4", "0"] { seen.press(keys) }
   seen.expect_to_say(["Next game: normal (1-3 to change)"])
+}
+
+test "the choice outlasts a look back, and quitting and continuing" {
+  var straight = first_scores()
+  straight.take_turn("3")
+  var seen = straight.reopened()
+  seen.expect_to_say(["Continue game 1 as the shoal", "Level normal"])
+  seen.take_turn("1cv{left}v")
+  seen.expect_to_say(["Next game: hard"])
+  for keys in ["", "s", "tt"] {
+    seen.take_turn(keys)
+    straight.take_turn(keys)
+    seen.expect_same_as(straight)
+    expect seen.file == straight.file
+  }
+}
+
+test "reopening the first game drops the choice" {
+  var seen = first_scores()
+  seen.take_turn("3u")
+  if each(false, true) {
+    seen = seen.reopened()
+    seen.press("c")
+  }
+
+  seen.take_turn(" ")
+  seen.expect_to_say(["Next game: normal"])
+  seen.press("s")
+  seen.expect_level(:normal)
+}
+
+test "the second game keeps its level through take-backs and a restart" {
+  var seen = first_scores()
+  for keys in ["3s", "tt", "uu", down + down, "ll"] { seen.take_turn(keys) }
+  seen = seen.reopened()
+  seen.expect_to_say(["Continue game 2 as the spinosaurus", "Level hard, 38 turns left"])
+  expect seen.highlighted == ["2 normal"]
+  seen.take_turn("1c")
+  seen.expect_level(:hard)
+  seen.expect_reply(down + down, "Fish D swims north.")
+}
+
+test "a look back names the level of the game that it shows" {
+  var seen = first_scores()
+  seen.take_turn("3s")
+  for (keys, level) in [
+    ("v", Level.hard),
+    (left, Level.hard),
+    (left, Level.normal),
+    (right, Level.hard),
+  ] {
+    seen.press(keys)
+    seen.expect_level(level)
+  }
+}
+
+test "the choice fits below the longest news, with the largest take-back count" {
+  // This names all twelve fish, and everything that a stroke can do to them.
+  longest = "The spinosaurus turns right. A is caught! B, C, D are pushed aside. "
+    + "E, F, G, H are pulled along. I, J, K, L jam and stay put."
+  (start, keys) = each(("f", " "), ("s", "tt"))
+  var seen = screen_after([start])
+  seen.press_until(keys, "Next game")
+  contents = seen.file.contents else panic("it wasn't saved")
+  history = record.decode(contents.replace(`"taken_back":0`, `"taken_back":4294967295`))
+    else panic("it didn't open")
+  frame = seen.session.render((edit provider) => with ui.View = edit provider {
+    play_view.header("", history.latest().contest, history.level())
+    for _ in 0..board.height { ui.label("~") }
+    ui.text(longest)
+    scores(history, "")
+  })
+
+  for text in ["jam and stay put.", "still swimming", "Next game: normal (1-3 to change)"] {
+    expect frame.text().contains(text)
+  }
+
+  expect frame.text().lines()[23].contains("moves taken back ─── u take back   v look back")
 }
