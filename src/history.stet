@@ -134,11 +134,17 @@ pub fn History.reply(edit self) {
 pub fn History.choose_second_level(edit self, level: Level) {
   proved require @latest().contest.can_swap()
 
+  // No position is in the second game yet, so no reply has depended on its level.
+  prove every earlier in 0..@positions.size { @has_kept_its_round_since(earlier) } by {
+    only_the_swap_changes_the_round(self, earlier)
+  }
+
   @second_level = level
 }
 
 pub fn History.swap_sides(edit self) {
-  // allow(slow-guard): it counts twelve fish, once in a match.
+  require @latest().contest.can_swap()
+
   @positions.push(@latest().after_swap())
 }
 
@@ -163,6 +169,10 @@ pub fn History.take_back(edit self) -> Bool {
 
   claim if result and old @taken_back < u32.max_value() { @taken_back == old @taken_back + 1 }
 
+  prove every earlier in 0..@positions.size { @has_kept_its_round_since(earlier) } by {
+    only_the_swap_changes_the_round(self, earlier)
+  }
+
   game_number = @latest().contest.game_number()
   at = @positions[..@positions.size - 1].find_last_where(position => {
     position.contest.game_number() == game_number and position.contest.to_move() == :human
@@ -180,7 +190,7 @@ pub fn History.take_back(edit self) -> Bool {
 // came to be.
 pub proof fn same_moves_give_the_same_match(one: History, other: History, at: Size) {
   require one.setup == other.setup and at < one.positions.size and at < other.positions.size
-  require one.level_at(at) == other.level_at(at)
+  require one.positions[at].contest.game_number() == 1 or one.second_level == other.second_level
   require every turn in 0..at {
     if one.positions[turn].contest.to_move() == :human {
       one.positions[turn + 1].move == other.positions[turn + 1].move
@@ -189,7 +199,12 @@ pub proof fn same_moves_give_the_same_match(one: History, other: History, at: Si
 
   claim identical(one.positions[at], other.positions[at])
 
-  if at > 0 { same_moves_give_the_same_match(one, other, at - 1) }
+  if at > 0 {
+    prove one.positions[at].follows(one.positions[at - 1], one.level_at(at - 1))
+    prove other.positions[at].follows(other.positions[at - 1], other.level_at(at - 1))
+    same_moves_give_the_same_match(one, other, at - 1)
+    prove one.level_at(at - 1) == other.level_at(at - 1)
+  }
 }
 
 // That position is in an earlier game, or has the latest one's sides, lane and first result.

@@ -26,6 +26,11 @@ pub type Play {
   // A level holds for the whole of its game.
   claim every method except [swap_sides] { @level() == old @level() }
 
+  // The second game's level is the last one chosen, unless a take-back drops that choice.
+  claim every method except [choose_second_level, take_back] {
+    @history.second_level == old @history.second_level
+  }
+
   // Nothing but the swap leads from one game to the other.
   claim every method except [swap_sides] { @contest().is_same_round_as(old @contest()) }
 

@@ -53,6 +53,9 @@ fn screen(edit app: App) {
     identical(app.play, old app.play) and save_file.SaveFile.write never called
   }
 
+  // Nothing in a match changes the level for a new one.
+  claim if old app.play is not none { app.level == old app.level }
+
   if keys.is_pressed(:char('?')) { app.shows_rules = not app.shows_rules }
 
   if app.shows_rules {
