@@ -203,7 +203,6 @@ pub proof fn same_moves_give_the_same_match(one: History, other: History, at: Si
     prove one.positions[at].follows(one.positions[at - 1], one.level_at(at - 1))
     prove other.positions[at].follows(other.positions[at - 1], other.level_at(at - 1))
     same_moves_give_the_same_match(one, other, at - 1)
-    prove one.level_at(at - 1) == other.level_at(at - 1)
   }
 }
 

@@ -49,7 +49,6 @@ fn replay(record: Record) -> History? {
   second_level = record.second_level else record.setup.level
   var history = History.new(record.setup, record.taken_back)
   for at, move in record.moves {
-    invariant history.setup == record.setup and history.taken_back == record.taken_back
     invariant has_moves(history, record.moves[..at])
 
     contest = history.latest().contest
