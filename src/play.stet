@@ -271,6 +271,7 @@ pub fn Play.swap_sides(edit self) {
   claim @contest().is_rematch_of(old @contest())
   claim @level() == old @history.second_level
 
+  // allow(slow-guard): it counts twelve fish, once in a match.
   @history.swap_sides()
   @cancel()
 }
