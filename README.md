@@ -25,11 +25,17 @@ The river is 11 squares long and 7 wide, and upstream is to the right. In each t
 
 Two fish sent toward one square both stay put. So does a fish that's sent out of the river, into the hunter, or to a square that held a fish before the stroke.
 
+## A level for each game
+
+When the first game is over, the scores say "Next game: normal (1-3 to change)", naming the level that you've just played at. There, `1`, `2` and `3` choose easy, normal and hard, as often as you like, and `s` starts the second game at the level shown. The top row names the level of the game that's on the screen.
+
+The choice is for this match alone, and the winner is decided the same way whatever the levels were. Reopening the first game with `u` drops the choice.
+
 ## Take back, look back and continue
 
 - `u` takes back your last move and any reply, as far as your first move of this game. It reopens a game that's over. The same move gets the same reply again. The scores count your take-backs, which don't affect who wins.
 - `v` looks back through both games. Left and Right step, and Up and Down jump to the previous and next catch or escape. Esc or `v` returns to play.
-- The match is saved when it starts, and after every move, swap and take-back. `c` continues it at its own level, with the replies that it would have got anyway. A new match asks before it replaces an unfinished one, or a file that can't be read. If two copies share a file, the last save wins.
+- The match is saved when it starts, and after every move, swap, take-back and change of level. `c` continues it at its own levels, with the replies that it would have got anyway. A new match asks before it replaces an unfinished one, or a file that can't be read. If two copies share a file, the last save wins.
 - If a save fails, play goes on, and "Not saved" shows until one succeeds. Only then does quitting in mid-match ask first.
 
 ## What's proved
@@ -61,7 +67,9 @@ These hold for every position and every move. Unless it says so, a proof doesn't
 - Both games start from the same position, with the sides swapped. The swap keeps the first game's result for whoever led those fish.
 - Playing a move changes neither that result, nor the sides, nor the starting lane.
 - It has a result exactly when its second game is over, and the higher number of escapes wins.
-- It has the side and the level that it was started with, and the computer's search is given that level on every move. The search always ends, has a move to consider until the game is over, and chooses a legal one.
+- Its first game has the side and the level that it was started with. Its second has the last level that was chosen since the first game ended, or else the first game's.
+- That level can only be chosen between the games. Choosing it changes no position, and leaves the menu's level as it was.
+- A game's level never changes, and the computer's search is given that level on every move. The search always ends, has a move to consider until the game is over, and chooses a legal one.
 - Apart from the swap and a take-back, each action of yours or the computer's makes at most one move, under the same rules. You can't move for the computer.
 - In your turn, a legal move is accepted. A refused one leaves a notice, and doesn't use up the turn.
 - Your swim moves every fish that's picked, and no other.
@@ -72,10 +80,10 @@ These hold for every position and every move. Unless it says so, a proof doesn't
 
 **Remembering it**
 - Every position of a match follows from the one before by a legal move or the swap, back to the start. That includes a match that's opened from any file at all.
-- The side, the level, the seed and your remaining moves decide every position, every reply and the words of every move, whatever you took back, and whenever you continued.
+- The side, the two games' levels, the seed and your remaining moves decide every position, every reply and the words of every move, whatever you took back or chose in between, and whenever you continued.
 - A take-back returns to just before your last move of this game, with nothing picked or previewed, and adds one to the count, up to 4,294,967,295. If you have no such move, it only leaves a notice.
 - Looking back changes nothing in the match, and never writes its file.
-- If what the game saved opens, it's the same match, with the same history and take-back count. That it does open is only tested.
+- If what the game saved opens, it's the same match, with the same history, levels and take-back count. That it does open is only tested.
 - Working out the match from a file's bytes always ends, and can't panic outside the computer's search, which only gets legal positions.
 - If `s` or `f` finds an unfinished match or a file that can't be read, it asks, and writes nothing.
 
@@ -92,6 +100,8 @@ The proofs stop at the actions, such as "swim upstream", and at the position tha
 - Which key is which action, which fish your letters pick, and which squares lie between a line's two ends.
 - That a capital does what its small letter does. Tests try the whole alphabet on every screen.
 - That the screen shows the true position, marks, scores and winner, and that a notice gives the right reason. Tests type whole matches and read the screen after every turn. One script plays a turn in the built program.
+- That the top row, the scores and the menu name the right levels, and that the choice fits below the longest news.
+- That a match at one level gets the same replies as in earlier versions.
 - That a stroke's words name the right fish and what happens to them, and fit on the screen. Tests preview and make every legal stroke in whole games.
 - That the `!` marks appear on the right squares once a move has glided to rest. Tests read them after each pick in whole games.
 - That `--seed` repeats a match, and that the hunter's lane varies between matches.
