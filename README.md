@@ -67,25 +67,25 @@ These hold for every position and every move. Unless it says so, a proof doesn't
 - Both games start from the same position, with the sides swapped. The swap keeps the first game's result for whoever led those fish.
 - Playing a move changes neither that result, nor the sides, nor the starting lane.
 - It has a result exactly when its second game is over, and the higher number of escapes wins.
-- Its first game has the side and the level that it was started with. Its second has the last level that was chosen since the first game ended, or else the first game's.
-- That level can only be chosen between the games. Choosing it changes no position, and leaves the menu's level as it was.
+- The first game has the side and the level that you started with. The second has the last level that you chose at the scores, or the first game's if you chose none. Reopening the first game drops that choice.
+- The second game's level can only be chosen between the games. Choosing it changes no position, and leaves the menu's level as it was.
 - A game's level never changes, and the computer's search is given that level on every move. The search always ends, has a move to consider until the game is over, and chooses a legal one.
 - Apart from the swap and a take-back, each action of yours or the computer's makes at most one move, under the same rules. You can't move for the computer.
-- In your turn, a legal move is accepted. A refused one leaves a notice, and doesn't use up the turn.
+- In your turn, a legal move is accepted. A refused one leaves a notice, and doesn't use up the turn. That the fish you've picked are recognized as a line is only tested.
 - Your swim moves every fish that's picked, and no other.
 - Picking fish, dropping them, or swimming with none picked never uses up the turn.
 - You never make a stroke that wasn't being previewed. Confirming one gives exactly the previewed position, and never panics.
-- A preview and the news of that stroke get the same words, worked out from the real positions before and after it.
+- A preview and the news of that stroke get the same words, worked out from the real positions before and after it. That those words are right is only tested.
 - While your shoal chooses its move, no pick or notice switches off the `!` marks. Drawing them is only tested.
 
 **Remembering it**
 - Every position of a match follows from the one before by a legal move or the swap, back to the start. That includes a match that's opened from any file at all.
-- The side, the two games' levels, the seed and your remaining moves decide every position, every reply and the words of every move, whatever you took back or chose in between, and whenever you continued.
+- The same side, levels, seed and moves of yours always give the same positions, replies and news. Moves that you took back, and levels that you chose and then changed, make no difference.
 - A take-back returns to just before your last move of this game, with nothing picked or previewed, and adds one to the count, up to 4,294,967,295. If you have no such move, it only leaves a notice.
 - Looking back changes nothing in the match, and never writes its file.
-- If what the game saved opens, it's the same match, with the same history, levels and take-back count. That it does open is only tested.
-- Working out the match from a file's bytes always ends, and can't panic outside the computer's search, which only gets legal positions.
-- If `s` or `f` finds an unfinished match or a file that can't be read, it asks, and writes nothing.
+- If what the game saved opens, it's the same match, with the same history, levels and take-back count. That it does open, and that `c` then carries on from it, is only tested.
+- Whatever a file holds, working out its match always ends. That can only panic by running out of stack, or in the computer's search, which only gets legal positions.
+- If `s` or `f` finds an unfinished match or a file that can't be read, it asks, and writes nothing. Telling what the file holds is only tested. Nothing protects the file once a match has started: each save replaces whatever is there, even a match that was out of reach at the start (see REVIEWS.md).
 
 The compiler also checks that only `main` draws from the system's random numbers, that only one module uses files, and that every key is listened for through the one module that ignores case.
 
