@@ -1,6 +1,8 @@
 // These tests run the real main on a simulated machine, with a disk of its own.
 import extra/tui
-import server/scenarios { HostProcess, main_host, read_file, start_command, wait, write_file }
+import server/scenarios {
+  HostProcess, main_host, read_file, remove_file, start_command, wait, write_file,
+}
 import ./main as program
 
 fn screen(game: HostProcess) -> Text {
@@ -116,5 +118,85 @@ test "a kill, a power cut or a failing disk loses at most what was being saved" 
     })
 
     expect [two_turns, taken_back].has(read_file("match"))
+  })
+}
+
+const question = "Replace the saved match?"
+
+fn expect_to_say(text: Str, phrases: [Str]) {
+  for phrase in phrases { expect text.contains(phrase) }
+}
+
+fn expect_saved_unasked(text: Str) {
+  expect not text.contains(question) and not text.contains("Not saved")
+}
+
+// Presses the same keys in each turn, until the game is over.
+fn play_out(game: HostProcess, keys: Str) -> Text { press(game, List.filled(40, keys)) }
+
+test "a match that was out of reach at the start is only replaced after y" with scenarios {
+  answer = each("n", "y")
+  scenarios.run(program.main, autostart: false, () => {
+    arguments = "--seed 3 --save usb/match"
+    main_host().run_function(() => io.make_folders("usb"))
+    _ = press(launch(arguments), ["f", " ", " ", " ", " ", " ", "q"])
+    five_turns = read_file("usb/match")
+
+    main_host().run_function(() => io.rename("usb", "away"))
+    game = launch(arguments)
+    expect press(game, ["s"]).contains("Not saved") and not screen(game).contains(question)
+    main_host().run_function(() => io.rename("away", "usb"))
+    expect_to_say(press(game, ["tt"]), [question, "Not saved"])
+    expect read_file("usb/match") == five_turns
+
+    if answer == "n" {
+      expect_to_say(press(game, ["n", "tt"]), ["38 turns", "Not saved"])
+      expect not screen(game).contains(question) and read_file("usb/match") == five_turns
+      expect press(game, ["q"]).contains("Give up this match?")
+      game.type_text("y")
+      expect_to_say(screen(launch(arguments)), ["game 1 as the shoal", "35 turns left"])
+    } else {
+      expect_saved_unasked(press(game, ["y"]))
+      _ = press(game, ["tt", "q"])
+      expect_to_say(screen(launch(arguments)), ["game 1 as the spinosaurus", "38 turns left"])
+    }
+
+    expect game.wait_for_exit(1s) == 0
+  })
+}
+
+test "a copy that was left open asks before it replaces another copy's match" with scenarios {
+  set_time_limit(120s)
+  scenarios.run(program.main, autostart: false, () => {
+    first = launch("--seed 3 --save match")
+    _ = press(first, ["f"])
+    _ = play_out(first, " ")
+    _ = press(first, ["s"])
+    expect play_out(first, "tt").contains("Press n for a new one")
+
+    second = launch("--seed 3 --save match")
+    expect_saved_unasked(press(second, ["f", " ", " "]))
+    second.type_text("q")
+    expect second.wait_for_exit(1s) == 0
+
+    expect press(first, ["u"]).contains(question)
+    expect_to_say(press(first, ["\x1b"]), [" 1 turn until night", "Not saved"])
+    expect_to_say(screen(launch("--seed 3 --save match")), ["game 1 as the shoal", "38 turns left"])
+  })
+}
+
+test "each text that's put in the save's place is asked about, and kept" with scenarios {
+  scenarios.run(program.main, autostart: false, () => {
+    game = launch("--seed 3 --save match")
+    _ = press(game, ["f", " "])
+    for text in ["hello", "goodbye"] {
+      write_file("match", text)
+      expect press(game, [" "]).contains(question)
+      expect not press(game, ["n"]).contains(question) and read_file("match") == text
+    }
+
+    remove_file("match")
+    expect_saved_unasked(press(game, [" "]))
+    expect screen(launch("--seed 3 --save match")).contains("36 turns left")
   })
 }
