@@ -3,6 +3,7 @@ import ./computer
 import ./contest { Contest }
 import ./game { Game, Move }
 import ./glide
+import ./history { Setup }
 import ./hunter { Stroke }
 import ./marks { jaw_reach, marked_squares }
 import ./memory_file { MemoryFile }
@@ -49,10 +50,14 @@ fn Screen.render(edit self) {
   }
 }
 
-// Types the keys, and then lets the computer move.
-fn Screen.press(edit self, keys: Str) {
+fn Screen.type_keys(edit self, keys: Str) {
   @session.send_keys(keys, uses_alt: false)
   @render()
+}
+
+// Types the keys, and then lets the computer move.
+fn Screen.press(edit self, keys: Str) {
+  @type_keys(keys)
   @session.advance(computer_pause)
   @render()
 }
@@ -1243,4 +1248,119 @@ test "the choice fits below the longest news, with the largest take-back count" 
   }
 
   expect frame.text().lines()[23].contains("moves taken back ─── u take back   v look back")
+}
+
+const question = "Replace the saved match?"
+
+// The file of a match at easy after this many moves and swaps, in which the player does nothing.
+fn idle_match(seed: u64, length: Int) -> Text {
+  var history = History.new(Setup { side: :shoal, level: :easy, seed })
+  for _ in 0..length {
+    contest = history.latest().contest
+    match contest.to_move() {
+      some(:human) =>
+        history.play(if contest.human_side is :shoal { :wait } else { :stroke(:thrash) })
+      some(:computer) => history.reply()
+      none => if contest.can_swap() { history.swap_sides() }
+    }
+  }
+
+  record.encode(history)
+}
+
+const early_match = idle_match(5, 4)
+const between_games = idle_match(6, 80)
+const finished_match = idle_match(7, 161)
+
+const other_files: List<Text?> = [
+  none,
+  early_match,
+  between_games,
+  finished_match,
+  "hello",
+  "goodbye",
+  "",
+]
+
+fn is_finished(contents: Text?) -> Bool {
+  contents is some(text)
+    and record.decode(text) is some(history)
+    and history.latest().contest.outcome() is not none
+}
+
+expect other_files.filter(is_finished) == [finished_match]
+
+// The rule for saving, in the ticket's words. It sees only the file and the player's answers.
+type SavingModel {
+  contents: Text?,
+  own: Text?,
+
+  // The last file that was asked about, and whether the player agreed to replace it.
+  asked: Text? = none,
+  is_agreed: Bool? = none,
+  is_unsaved: Bool = false,
+}
+
+fn SavingModel.is_asking(self) -> Bool { @asked is not none and @is_agreed is none }
+
+fn SavingModel.save(edit self, match_now: Str, is_writable: Bool) {
+  if @contents is not none and @contents != @asked { (@asked, @is_agreed) = (none, none) }
+  goes_ahead =
+    @contents is none or is_finished(@contents) or @contents == @own or @is_agreed == true
+
+  @is_unsaved = not (goes_ahead and is_writable)
+  if not goes_ahead { @asked = @contents }
+  if not @is_unsaved { self = SavingModel { contents: match_now, own: match_now } }
+}
+
+fn Screen.match_now(self) -> Text {
+  record.encode(@app.play?.history else panic("it's on the menu"))
+}
+
+test "whatever happens to the file, a save replaces only what it may, and asks just once" (
+  seed: u64,
+) {
+  set_time_limit(120s)
+  var rng = random.new(seed)
+  start = other_files[rng.below(4)]
+  var seen = screen_after([if start is none { "1f" } else { "c" }], MemoryFile { contents: start })
+  var model = SavingModel { contents: seen.file.contents, own: seen.file.contents }
+  var earlier_files = other_files
+  for _ in 0..60 {
+    before = seen.match_now()
+    var is_told_to_save = false
+    match rng.below(8) {
+      0 => {
+        earlier_files.push(model.contents)
+        model.contents = earlier_files[rng.below(earlier_files.size)]
+        seen.file.contents = model.contents
+      }
+      1 => seen.file.is_writable = rng.below(3) > 0
+      2 | 3 => seen.press("")
+      else => {
+        choices = if model.is_asking() {
+          ["y", "y", "n", "\x1b", " ", "u", "q"]
+        } else {
+          [" ", " ", "tt", "u", "s", "2", "y"]
+        }
+
+        keys = choices[rng.below(choices.size)]
+        if model.is_asking() and keys is "y" | "n" | "\x1b" {
+          is_told_to_save = keys == "y"
+          model.is_agreed = is_told_to_save
+        }
+
+        seen.type_keys(keys)
+      }
+    }
+
+    if is_told_to_save or seen.match_now() != before {
+      model.save(seen.match_now(), seen.file.is_writable)
+    }
+
+    expect seen.file.contents == model.contents
+    expect seen.text.contains(question) == model.is_asking()
+    expect seen.text.contains("Not saved") == model.is_unsaved
+    expect not seen.text.contains("Give up") and not seen.session.has_quit()
+  }
 }
