@@ -1,7 +1,7 @@
 # Notes
 
 ## Open questions
-There are none.
+- What if the file changes while "Replace the saved match?" shows? For now, my answer is about the file as it is when I give it, since asking again would show the same words. But if a match has given way to a file that can't be read, or the other way round, `y` asks again.
 
 ## Rules that must always hold
 1. Caught, escaped and swimming fish always total twelve, and a fish that's caught or has escaped stays so, unless that move is taken back.
@@ -19,8 +19,9 @@ There are none.
 13. However I take back, look back, quit and continue, the match is exactly what playing only my remaining moves straight through would have given, except for the take-back count.
 14. Looking back never changes the match or its file.
 15. No saved file, whatever it holds, crashes the game or opens a position that legal play can't reach.
-16. A file that holds an unfinished match, or can't be read, is replaced by a new match only after I answer `y`.
+16. No save replaces another unfinished match, or a file that can't be read, until I answer `y`. The one limit is a change to the file in the instant of a save.
 17. Only the level that's shown at the swap counts. If it's the first game's, the match goes move for move as if I had never chosen.
+18. While nothing else touches the file, a match never asks to replace its own saves.
 
 ## Other rules
 - The fish start in the two downstream columns, on every lane but the middle one. The hunter starts facing them, with its sail in the eighth column, in a lane that's drawn once for the match and is never along a bank.
@@ -48,7 +49,12 @@ There are none.
 - In a look back, the top row names the level of the game that I'm looking at. The menu's `c` names the level of the game that it would continue, which is the first until the swap.
 - A saved match is legally played only if each of the computer's moves is the one that its seed and that game's level give, and no other level was chosen before the first game was over.
 - Anything but an ordinary file of at most a megabyte can't be read. A whole match takes under 10 KB.
-- The file is read when the menu opens, and again at `s`, `f` or `c`, in case another copy has saved since.
+- The file is read when the menu opens, and again at `s`, `f` or `c` and before every save, in case another copy has saved since.
+- A file has changed if its bytes have. If those can't be had, its size, time and identity decide.
+- A `y` stands if its save fails, and an `n` stands while the drive is unplugged.
+- A save that fails after it has replaced the file still counts as this match's own.
+- If the disk won't give back a file that could be this match's own save, "Not saved" shows, and nothing is asked or written. It could be if it's the same size, or if the disk won't say.
+- "Replace the saved match?" waits until "Give up this match?" is answered, and `q` does nothing behind it. It goes away by itself if a reply's save goes ahead.
 - A match is unfinished until its second game is over. A finished one is replaced without asking.
 - Continuing and quitting don't write the file.
 - With no home folder and no `--save`, there's no saved match, and every save fails.

@@ -35,7 +35,9 @@ The choice is for this match alone, and the winner is decided the same way whate
 
 - `u` takes back your last move and any reply, as far as your first move of this game. It reopens a game that's over. The same move gets the same reply again. The scores count your take-backs, which don't affect who wins.
 - `v` looks back through both games. Left and Right step, and Up and Down jump to the previous and next catch or escape. Esc or `v` returns to play.
-- The match is saved when it starts, and after every move, swap, take-back and change of level. `c` continues it at its own levels, with the replies that it would have got anyway. A new match asks before it replaces an unfinished one, or a file that can't be read. If two copies share a file, the last save wins.
+- The match is saved when it starts, and after every move, swap, take-back and change of level. `c` continues it at its own levels, with the replies that it would have got anyway.
+- A save goes ahead unasked only if the file is missing, holds a finished match, or is still as this match last saved it, was continued from it, or had your `y` to replace it. Otherwise "Not saved" shows, and the game asks "Replace the saved match?" `y` saves your match as it now stands. `n` or Esc keeps the file, and play goes on unsaved, with no more questions unless the file changes. On the menu, they keep the file and start no match.
+- The file is checked as each save begins. So if two copies save at the same instant, the last may still win, whole. On a slow disk that instant is longer, and whatever else is put in the file during it is lost too.
 - If a save fails, play goes on, and "Not saved" shows until one succeeds. Only then does quitting in mid-match ask first.
 
 ## What's proved
@@ -85,9 +87,11 @@ These hold for every position and every move. Unless it says so, a proof doesn't
 - Looking back changes nothing in the match, and never writes its file.
 - If what the game saved opens, it's the same match, with the same history, levels and take-back count. That it does open, and that `c` then carries on from it, is only tested.
 - Whatever a file holds, working out its match always ends. That can only panic by running out of stack, or in the computer's search, which only gets legal positions.
-- If `s` or `f` finds an unfinished match or a file that can't be read, it asks, and writes nothing. Telling what the file holds is only tested. Nothing protects the file once a match has started: each save replaces whatever is there, even a match that was out of reach at the start (see REVIEWS.md).
+- If `s` or `f` finds an unfinished match or a file that can't be read, it asks, and writes nothing.
+- A save writes only if it has just found the file missing, holding a finished match, holding what's on record as this match's own, or as it was when you agreed to replace it. Only your answer gives that agreement, and an `n` never writes.
+- A save that finds what's on record as this match's own leaves no question. Keeping that record right is only tested.
 
-The compiler also checks that only `main` draws from the system's random numbers, that only one module uses files, and that every key is listened for through the one module that ignores case.
+The compiler also checks that only `main` draws from the system's random numbers, that only one module uses files, that only one asks it to write, and that every key is listened for through the one module that ignores case.
 
 ## What's checked as it runs
 

@@ -6,4 +6,5 @@ limits src/main.stet
   may run nothing
   only src/main may use Random
   only src/save_file may use files
+  only src/saver may use src/save_file.SaveFile.write
   only src/keys may use extra/term_ui.is_pressed, extra/term_ui.on_event, extra/term_ui.intercept_keys

@@ -3,8 +3,8 @@ import random
 import ./computer { Level }
 import ./game { Side }
 import ./play { Play }
-import ./record
 import ./save_file { SaveFile, Saved }
+import ./saver { Answer, Saver }
 
 pub data App {
   rng: random.Rng,
@@ -12,6 +12,9 @@ pub data App {
 
   // What the file held when the menu last looked.
   saved: Saved,
+
+  // Saves the match that's being played, or is about to start.
+  saver: Saver,
 
   // The side to start as, while the player is asked whether to replace the saved match.
   replacing_as: Side? = none,
@@ -24,22 +27,26 @@ pub data App {
   shows_rules: Bool = false,
   is_confirming_quit: Bool = false,
 
-  // Whether the last save failed.
+  // Whether the last save failed, or was held back.
   is_unsaved: Bool = false,
 }
 
-pub fn App.new(seed: u64) -> App { App { rng: random.new(seed), saved: save_file.load() } }
+pub fn App.new(seed: u64) -> App {
+  App { rng: random.new(seed), saved: save_file.load().saved, saver: Saver.new() }
+}
 
 pub fn App.return_to_menu(edit self) {
   @play = none
-  @saved = save_file.load()
+  @saved = save_file.load().saved
 }
 
 pub fn App.resume(edit self) {
   // Another copy may have saved since the menu opened.
-  @saved = save_file.load()
+  found = save_file.load()
+  @saved = found.saved
   :found(history) = @saved else return
   @play = Play.resume(history)
+  @saver = Saver.continuing(found)
   @is_unsaved = false
 }
 
@@ -51,7 +58,9 @@ pub fn App.start_or_ask(edit self, side: Side) {
   }
 
   // Another copy may have saved since the menu opened.
-  @saved = save_file.load()
+  found = save_file.load()
+  @saved = found.saved
+  @saver = Saver.starting_over(found)
   if @saved.is_worth_keeping() { @replacing_as = side } else { @start(side) }
 }
 
@@ -68,7 +77,18 @@ pub fn App.start(edit self, side: Side) {
 
 pub fn App.save(edit self) {
   current = @play else panic("there's no match to save")
-  @is_unsaved = SaveFile.write(record.encode(current.history)) is not :saved
+  @is_unsaved = not @saver.save(current.history)
+}
+
+// Answers "Replace the saved match?", on the menu or in a match.
+pub fn App.answer(edit self, answer: Answer) {
+  claim if answer is :keep { SaveFile.write never called }
+
+  @saver.settle(answer)
+  match answer {
+    :replace => if @replacing_as is some(side) { @start(side) } else { @save() }
+    :keep => @replacing_as = none
+  }
 }
 
 pub fn App.is_mid_match(self) -> Bool {

@@ -5,7 +5,7 @@ pub data MemoryFile { contents: Text? = none, is_writable: Bool = true, writes: 
 
 pub MemoryFile is SaveFile {
   fn read(self) -> SaveFile.read {
-    if @contents is some(text) { :found(text.bytes) } else { :missing }
+    if @contents is some(text) { :ok(:bytes(text.bytes)) } else { :ok(:missing) }
   }
 
   fn write(edit self, contents: Str) -> SaveFile.write {

@@ -1,7 +1,7 @@
 // These tests run the real main on a simulated machine, with a disk of its own.
 import extra/tui
 import server/scenarios {
-  HostProcess, main_host, read_file, remove_file, start_command, wait, write_file,
+  HostProcess, main_host, read_file, remove_file, set_disk_fault, start_command, wait, write_file,
 }
 import ./main as program
 
@@ -83,23 +83,27 @@ fn saved_match() -> History {
   record.decode(read_file("match") else panic("there's no file")) else panic("the file is torn")
 }
 
-test "when two copies share a file, the last save wins, whole" with scenarios {
+test "when two copies save at once, one wins, whole, and the other then asks" with scenarios {
   scenarios.run(program.main, autostart: false, () => {
-    (one, other) = (launch("--seed 3 --save match"), launch("--seed 4 --save match"))
+    one = launch("--seed 3 --save match")
     _ = press(one, ["f"])
-    _ = press(other, ["s", "y"])
+    other = launch("--seed 4 --save match")
+    _ = press(other, ["c", "a"])
     simulate(only: [], () => {
       one.type_text(" ")
-      other.type_text("tt")
+      other.type_text("\x1b[C")
       wait(2s)
     })
 
     expect saved_match().latest().contest.game.turns_left == 39
-    expect not screen(one).contains("Not saved") and not screen(other).contains("Not saved")
-    _ = press(other, ["u"])
-    _ = press(one, [" "])
-    _ = press(other, ["q"])
-    expect saved_match().setup.side is :shoal and saved_match().positions.size == 5
+    has_waited = saved_match().positions[1].move == :wait
+    (winner, loser) = if has_waited { (one, other) } else { (other, one) }
+    expect_saved_unasked(screen(winner))
+    expect_to_say(screen(loser), [question, "Not saved"])
+
+    expect_saved_unasked(press(loser, ["y"]))
+    expect (saved_match().positions[1].move == :wait) != has_waited
+    expect press(winner, [" "]).contains(question) and saved_match().positions.size == 3
   })
 }
 
@@ -198,5 +202,48 @@ test "each text that's put in the save's place is asked about, and kept" with sc
     remove_file("match")
     expect_saved_unasked(press(game, [" "]))
     expect screen(launch("--seed 3 --save match")).contains("36 turns left")
+  })
+}
+
+test "a file that's too large to read is asked about again only once it changes" with scenarios {
+  scenarios.run(program.main, autostart: false, () => {
+    game = launch("--seed 3 --save match")
+    _ = press(game, ["f"])
+    for size in [max_bytes + 1, max_bytes + 2] {
+      write_file("match", "x".repeat(size))
+      expect press(game, [" "]).contains(question)
+      expect not press(game, ["n", " "]).contains(question) and read_file("match")?.size == size
+    }
+  })
+}
+
+test "a device is only asked about once" with scenarios {
+  scenarios.run(program.main, autostart: false, () => {
+    game = launch("--seed 3 --save /dev/null")
+    expect press(game, ["f"]).contains(question)
+    expect_saved_unasked(press(game, ["y", " ", " "]))
+  })
+}
+
+test "a save that fails after replacing the file is still this match's own" with scenarios {
+  scenarios.run(program.main, autostart: false, () => {
+    game = launch("--seed 3 --save match")
+    _ = press(game, ["f", " "])
+
+    // The first sync is the new file's, and the second is its folder's.
+    set_disk_fault(:error_after(1), checks_next_run: false)
+    expect press(game, ["u"]).contains("Not saved") and saved_match().taken_back == 1
+    expect not press(game, [" "]).contains(question)
+    set_disk_fault(:ok)
+    expect_saved_unasked(press(game, [" "]))
+  })
+}
+
+test "however the disk fails, a match never asks about its own saves" with scenarios {
+  scenarios.run(program.main, autostart: false, () => {
+    game = launch("--seed 3 --save match")
+    _ = press(game, ["f"])
+    simulate(() => { _ = press(game, [" "]) })
+    expect not game.terminal_output().contains("Replace")
   })
 }

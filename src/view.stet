@@ -30,6 +30,11 @@ pub fn show(edit app: App) {
     } else {
       margins = ((columns - board.width) / 2, (rows - screen_rows) / 2)
       ui.column(height: :fill, padding: margins, () => screen(edit app))
+
+      // A reply's save can raise this behind the other question, and it then waits its turn.
+      if app.saver.question() is not none and not app.is_confirming_quit {
+        replace_dialog(edit app)
+      }
     }
   })
 
@@ -99,14 +104,13 @@ fn menu(edit app: App) {
   if keys.is_pressed(:char('s')) { app.start_or_ask(:hunter) }
   if keys.is_pressed(:char('f')) { app.start_or_ask(:shoal) }
   if app.saved is :found(_) and keys.is_pressed(:char('c')) { app.resume() }
-  if app.replacing_as is some(side) { replace_dialog(edit app, side) }
 }
 
-fn replace_dialog(edit app: App, side: Side) {
+fn replace_dialog(edit app: App) {
   ui.dialog("replace", "Replace the saved match?", () => {
-    if keys.is_pressed(:char('y'), help: "replace it") { app.start(side) }
+    if keys.is_pressed(:char('y'), help: "replace it") { app.answer(:replace) }
     if keys.is_pressed(:char('n'), help: "keep it") or keys.is_pressed(:escape) {
-      app.replacing_as = none
+      app.answer(:keep)
     }
 
     ui.key_help()

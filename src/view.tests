@@ -1303,6 +1303,14 @@ type SavingModel {
 
 fn SavingModel.is_asking(self) -> Bool { @asked is not none and @is_agreed is none }
 
+// An answer is about the file as it is now, unless it has become or stopped being a match.
+fn SavingModel.answer(edit self, is_agreed: Bool) {
+  @is_agreed = is_agreed
+  if @contents is some(now) and @asked is some(then) {
+    if (record.decode(now) is none) == (record.decode(then) is none) { @asked = now }
+  }
+}
+
 fn SavingModel.save(edit self, match_now: Str, is_writable: Bool) {
   if @contents is not none and @contents != @asked { (@asked, @is_agreed) = (none, none) }
   goes_ahead =
@@ -1347,7 +1355,7 @@ test "whatever happens to the file, a save replaces only what it may, and asks j
         keys = choices[rng.below(choices.size)]
         if model.is_asking() and keys is "y" | "n" | "\x1b" {
           is_told_to_save = keys == "y"
-          model.is_agreed = is_told_to_save
+          model.answer(is_told_to_save)
         }
 
         seen.type_keys(keys)
@@ -1363,4 +1371,64 @@ test "whatever happens to the file, a save replaces only what it may, and asks j
     expect seen.text.contains("Not saved") == model.is_unsaved
     expect not seen.text.contains("Give up") and not seen.session.has_quit()
   }
+}
+
+test "a match never asks about its own saves, or about a finished match" {
+  var seen = screen_after(["f", " "]).reopened()
+  for keys in ["c", " ", "u"] + List.filled(39, " "[..]) + ["3", "s", "tt", "finished", "tt"] {
+    if keys == "finished" { seen.file.contents = finished_match } else { seen.press(keys) }
+    expect not seen.text.contains(question) and not seen.text.contains("Not saved")
+  }
+
+  seen.reopened().expect_to_say(["Continue game 2", "Level hard, 38 turns left"])
+}
+
+test "the computer replies behind the question, and y saves the match as it then stands" {
+  var seen = screen_after(["f"])
+  seen.file.contents = early_match
+  seen.type_keys(" ")
+  seen.expect_to_say([question, "40 turns"])
+  seen.press("")
+  seen.expect_to_say([question, "39 turns"])
+  seen.type_keys(each("y", "Y"))
+  seen.expect_saved()
+}
+
+test "the question waits its turn behind the one about giving up" {
+  var seen = screen_after(["f"], unwritable)
+  seen.type_keys(" q")
+  seen.file = MemoryFile { contents: early_match }
+  seen.press("")
+  expect seen.text.contains("Give up this match?") and not seen.text.contains(question)
+  answer = each("y", "n", "\x1b")
+  seen.press(answer)
+  expect seen.session.has_quit() == (answer == "y") and seen.file.contents == early_match
+  if answer != "y" {
+    expect seen.text.contains(question) and not seen.text.contains("Give up")
+  }
+}
+
+test "y asks again if the match that it asked about has given way to something else" {
+  var seen = screen_after([each("", "f")])
+  seen.file.contents = early_match
+  seen.press(if seen.app.play is none { "f" } else { " " })
+  seen.file.contents = "hello"
+  seen.press("y")
+  expect seen.text.contains(question) and seen.file.contents == "hello"
+  seen.press("y")
+  seen.expect_saved()
+}
+
+test "a save that never reached the file gives no right to the same match from elsewhere" {
+  var seen = screen_after(["f", " "], unwritable)
+  seen.file = screen_after(["f", " "]).file
+  seen.press(" ")
+  seen.expect_to_say([question])
+}
+
+test "a new match has no right to what the one before it saved" {
+  var seen = screen_after(["c", "u"], MemoryFile { contents: finished_match })
+  seen.file.is_writable = false
+  for keys in ["tt", "n", "f"] { seen.press(keys) }
+  expect seen.text.contains(question) and seen.app.play is none
 }
