@@ -247,3 +247,60 @@ test "however the disk fails, a match never asks about its own saves" with scena
     expect not game.terminal_output().contains("Replace")
   })
 }
+
+const moving = "The computer is moving…"
+const right = "\x1b[C"
+
+// A save syncs twice.
+fn slow_saves_to(time: Duration) { set_disk_fault(:slow(time / 2)) }
+
+// Returns within a millisecond of the screen's passing the test.
+fn watch(game: HostProcess, is_awaited: fn(Text) -> Bool) {
+  var drawn = -1
+  for _ in 0..10_000 {
+    if replace(edit drawn, game.terminal_output().size) != drawn and is_awaited(screen(game)) {
+      return
+    }
+
+    wait(1ms)
+  }
+
+  panic("it still shows {screen(game)}")
+}
+
+test "on a slow disk, an arrow in the computer's turn doesn't swim" with scenarios {
+  (save_time, delay) = each((1s, 0ms), (1s, 500ms), (1s, 990ms), (100ms, 0ms), (100ms, 440ms))
+  scenarios.run(program.main, autostart: false, () => {
+    game = launch("--seed 3 --save match")
+    slow_saves_to(save_time)
+    _ = press(game, ["f", "ac"])
+    game.type_text(right)
+    watch(game, text => text.contains(moving))
+    wait(delay)
+    expect screen(game).contains(moving)
+    game.type_text(right)
+    wait(5s)
+    expect_to_say(screen(game), ["39 turns", "Swimming 12"])
+
+    game.type_text(right)
+    watch(game, text => text.contains("The spinosaurus paddles. B is caught!"))
+  })
+}
+
+test "on a slow disk, the hunter makes no stroke unseen, and q loses nothing" with scenarios {
+  scenarios.run(program.main, autostart: false, () => {
+    game = launch("--seed 3 --save match")
+    slow_saves_to(1s)
+    game.type_text("s")
+    watch(game, text => text.contains(moving))
+    game.type_text("ll")
+    wait(5s)
+    expect_to_say(screen(game), ["40 turns", "Choose a stroke, to see what it would do."])
+
+    game.type_text("ll")
+    watch(game, text => text.contains("\nThe spinosaurus lunges."))
+    game.type_text("q")
+    expect game.wait_for_exit(5s) == 0
+    expect_to_say(press(launch("--save match"), ["c"]), ["39 turns", "The spinosaurus lunges."])
+  })
+}
