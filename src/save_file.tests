@@ -1,4 +1,6 @@
 // These tests run the real main on a simulated machine, with a disk of its own.
+import random
+import sim
 import extra/tui
 import server/scenarios {
   HostProcess, main_host, read_file, remove_file, set_disk_fault, start_command, wait, write_file,
@@ -303,4 +305,48 @@ test "on a slow disk, the hunter makes no stroke unseen, and q loses nothing" wi
     expect game.wait_for_exit(5s) == 0
     expect_to_say(press(launch("--save match"), ["c"]), ["39 turns", "The spinosaurus lunges."])
   })
+}
+
+type SaveMillis = Int where 0 <= it <= 2000
+
+test "however slow a save is, keys make no move while the words show, and do once they go" (
+  save_millis: SaveMillis,
+  is_hunter: Bool,
+  seed: u64,
+) with scenarios {
+  set_time_limit(120s)
+
+  // No program can tell a key that's pressed while a frame is on its way from one just after it.
+  sim.set_max_delay(0ms)
+  (start, move) = if is_hunter { ("s", "tt") } else { ("f", " ") }
+  choices = [move, move, "a", "l", "\r", "r", right, "\x1b[B", "\x1b", "vv", "??", "u"]
+  var rng = random.new(seed), turns_made = 2
+  scenarios.run(program.main, autostart: false, () => {
+    game = launch("--seed 3 --save match")
+    _ = press(game, ["1", start, move])
+    slow_saves_to(1ms * save_millis)
+    game.type_text(move)
+    watch(game, text => text.contains(moving))
+    while screen(game).contains(moving) {
+      keys = choices[rng.below(choices.size)]
+      game.type_text(keys)
+      if keys == "u" { turns_made = max(turns_made - 1, 0) }
+      wait(1ms * (1 + rng.below(50 + save_millis / 4)))
+    }
+
+    expect_turns_made(game, turns_made)
+
+    // This time, the player is ready to move the moment that the reply shows.
+    game.type_text("\x1b{move}")
+    watch(game, text => text.contains(moving))
+    watch(game, text => not text.contains(moving))
+    game.type_text(move)
+    expect_turns_made(game, turns_made + 2)
+  })
+}
+
+fn expect_turns_made(game: HostProcess, turns: Int) {
+  wait(10s)
+  expect screen(game).contains("{40 - turns} turns until night")
+  expect saved_match().latest().contest.game.turns_left == 40 - turns
 }
