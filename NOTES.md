@@ -22,6 +22,7 @@
 16. No save replaces another unfinished match, or a file that can't be read, until I answer `y`. The one limit is a change to the file in the instant of a save.
 17. Only the level that's shown at the swap counts. If it's the first game's, the match goes move for move as if I had never chosen.
 18. While nothing else touches the file, a match never asks to replace its own saves.
+19. A key that I press while "The computer is moving…" shows never makes my move, however slow a save is. Keys that I press once the reply shows count.
 
 ## Other rules
 - The fish start in the two downstream columns, on every lane but the middle one. The hunter starts facing them, with its sail in the eighth column, in a lane that's drawn once for the match and is never along a bank.
@@ -37,7 +38,7 @@
 - The help lines show small letters.
 - Alt and a key acts as Esc and then that key.
 - Bytes that spell one of the terminal's own sequences are read as that, and not as letters. So Esc, `O` and `A` within 50 ms are the Up arrow, and Esc, `P` and a digit begin a reply. The game doesn't use O or P.
-- During the computer's turn, fish can be picked, but keys that would move are ignored.
+- During the computer's turn, fish can be picked, but keys that would move are ignored, and so are the scores' keys. That lasts until the screen shows that the turn is over, by a reply or by `u`, which it does about 10 ms after the save.
 - The computer swims its last fish out as soon as one move can do it.
 - A `!` goes by the jaw's reach alone, so it shows even where another fish would block that stroke. The marks are hidden for the quarter of a second in which a move glides.
 - The news shows the last two moves, or only the last once the game is over.

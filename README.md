@@ -17,6 +17,8 @@ The river is 11 squares long and 7 wide, and upstream is to the right. In each t
 
 **The hunter** steers with the arrows. The way that it faces paddles a square, the opposite way backs up, and the other two turn it about its sail. It can't turn twice running. `l` lunges two squares and `t` thrashes in place. The first press shows what a stroke would do, and a second press, or Enter, makes it. A fish is caught only where the jaw lands. One that would be left under the sail or the tail blocks the stroke. The jaw can't reach the river's four corners, but a fish that hides in one doesn't get through.
 
+**While "The computer is moving…" shows,** you can pick fish, but keys that would move do nothing, however slow your disk is.
+
 **Every stroke moves the water** like this, from where the hunter lay before it:
 
     ↘  ↘  ↘   ↑    ↑    ↑
@@ -74,6 +76,7 @@ These hold for every position and every move. Unless it says so, a proof doesn't
 - A game's level never changes, and the computer's search is given that level on every move. The search always ends, has a move to consider until the game is over, and chooses a legal one.
 - Apart from the swap and a take-back, each action of yours or the computer's makes at most one move, under the same rules. You can't move for the computer.
 - In your turn, a legal move is accepted. A refused one leaves a notice, and doesn't use up the turn. That the fish you've picked are recognized as a line is only tested.
+- When the computer's turn ends, the screen is held in it, and no key makes your move in that turn or during the hold. That the hold lasts just until the waiting keys have been handled is only tested, on a simulated disk that takes up to two seconds a save.
 - Your swim moves every fish that's picked, and no other.
 - Picking fish, dropping them, or swimming with none picked never uses up the turn.
 - You never make a stroke that wasn't being previewed. Confirming one gives exactly the previewed position, and never panics.

@@ -2,6 +2,7 @@
 import random
 import ./computer { Level }
 import ./game { Side }
+import ./hold { Hold }
 import ./play { Play }
 import ./save_file { SaveFile, Saved }
 import ./saver { Answer, Saver }
@@ -21,6 +22,7 @@ pub data App {
 
   // This is none on the menu.
   play: Play? = none,
+  hold: Hold = Hold.new(),
 
   // Which of the match's positions the player is looking back at.
   looking_at: Size? = none,
@@ -78,6 +80,9 @@ pub fn App.start(edit self, side: Side) {
 pub fn App.save(edit self) {
   current = @play else panic("there's no match to save")
   @is_unsaved = not @saver.save(current.history)
+
+  // More keys may have come meanwhile.
+  @hold.restart()
 }
 
 // Answers "Replace the saved match?", on the menu or in a match.

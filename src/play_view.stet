@@ -5,6 +5,8 @@ import ./board { Scene }
 import ./computer { Level }
 import ./contest { Contest }
 import ./game { Side }
+import ./history { History }
+import ./hold { Hold }
 import ./keys
 import ./play { Play }
 import ./report { letter }
@@ -36,15 +38,46 @@ table key_help(side: Side) -> Str {
   :hunter => "arrows steer   l lunge   t thrash   Enter confirm"
 }
 
-pub fn show(edit play: Play) {
+pub fn show(edit play: Play, edit hold: Hold) {
+  // No key makes the player's move while the screen says that it's the computer's.
+  claim if old hold.is_on() or old play.contest().to_move() == :computer {
+    History.play never called
+  }
+
+  // However the computer's turn ends, the screen stays in it.
+  claim if old play.contest().to_move() == :computer and play.contest().to_move() != :computer {
+    hold.shown() is not none
+  }
+
+  may_move = not hold.is_on() and play.contest().to_move() == :human
+  if hold.shown() is some(held) { draw(held) } else { draw(play) }
+  if play.glide is not none and ui.every("glide", frame_time) { play.advance_glide() }
+  if keys.is_pressed(:char('u')) {
+    if play.contest().to_move() == :computer { hold.begin(play) }
+    play.take_back()
+  }
+
+  if play.contest().game.is_over() { return }
+
+  match play.contest().human_side {
+    :shoal => shoal_keys(edit play, may_move)
+    :hunter => hunter_keys(edit play, may_move)
+  }
+
+  if keys.is_pressed(:escape) { play.cancel() }
+  if play.contest().to_move() == :computer and ui.after("computer", computer_pause) {
+    hold.begin(play)
+    play.move_computer()
+  }
+}
+
+fn draw(play: Play) {
   contest = play.contest()
   title = "Game {contest.game_number()} of 2: you are {side_name(contest.human_side)}"
   header(title, contest, play.level())
   ui.canvas(height: :fixed(board.height), (edit frame) => board.draw(edit frame, scene(play)))
   news(play)
-  if play.glide is not none and ui.every("glide", frame_time) { play.advance_glide() }
-  if keys.is_pressed(:char('u')) { play.take_back() }
-  if play.contest().game.is_over() { return }
+  if contest.game.is_over() { return }
 
   ui.spacer()
   if play.notice is some(notice) {
@@ -53,18 +86,8 @@ pub fn show(edit play: Play) {
     ui.label(prompt(play), style: Style { bold: true })
   }
 
-  ui.label(key_help(play.contest().human_side), style: Style { dim: true })
+  ui.label(key_help(contest.human_side), style: Style { dim: true })
   ui.label("u take back   v look back   ? rules   q quit", style: Style { dim: true })
-
-  match play.contest().human_side {
-    :shoal => shoal_keys(edit play)
-    :hunter => hunter_keys(edit play)
-  }
-
-  if keys.is_pressed(:escape) { play.cancel() }
-  if play.contest().to_move() == :computer and ui.after("computer", computer_pause) {
-    play.move_computer()
-  }
 }
 
 pub fn header(title: Str, contest: Contest, level: Level) {
@@ -138,25 +161,33 @@ fn prompt(play: Play) -> Str {
   }
 }
 
-fn shoal_keys(edit play: Play) {
+// These two listen even while nothing may move, since a key only reaches a handler that the last
+// frame had, and the first frame of the player's turn is drawn while the hold is still on.
+fn shoal_keys(edit play: Play, may_move: Bool) {
+  claim if not may_move {
+    History.play never called and play.contest() == old play.contest()
+  }
+
   for id in 0..shoal.size {
     if keys.is_pressed(:char(letter(id).lower_ascii())) { play.pick(id) }
   }
 
   for (key, _, swim) in arrows {
-    if keys.is_pressed(key) { play.swim(swim) }
+    if keys.is_pressed(key) and may_move { play.swim(swim) }
   }
 
-  if keys.is_pressed(:char('r')) { play.swim(:ride) }
-  if keys.is_pressed(:char(' ')) { play.wait() }
+  if keys.is_pressed(:char('r')) and may_move { play.swim(:ride) }
+  if keys.is_pressed(:char(' ')) and may_move { play.wait() }
 }
 
-fn hunter_keys(edit play: Play) {
+fn hunter_keys(edit play: Play, may_move: Bool) {
+  claim if not may_move { History.play never called and identical(play, old play) }
+
   for (key, direction, _) in arrows {
-    if keys.is_pressed(key) { play.steer(direction) }
+    if keys.is_pressed(key) and may_move { play.steer(direction) }
   }
 
-  if keys.is_pressed(:char('l')) { play.try_stroke(:lunge) }
-  if keys.is_pressed(:char('t')) { play.try_stroke(:thrash) }
-  if keys.is_pressed(:enter) { play.confirm() }
+  if keys.is_pressed(:char('l')) and may_move { play.try_stroke(:lunge) }
+  if keys.is_pressed(:char('t')) and may_move { play.try_stroke(:thrash) }
+  if keys.is_pressed(:enter) and may_move { play.confirm() }
 }

@@ -4,7 +4,13 @@ const right = "\x1b[C"
 const up = "\x1b[A"
 
 fn render(edit session: ui.Session, edit play: Play) -> Text {
-  session.render((edit provider) => with ui.View = edit provider { show(edit play) }).text()
+  // No key waits here, so any hold is dropped at once.
+  session
+    .render((edit provider) => with ui.View = edit provider {
+      var hold = Hold.new()
+      show(edit play, edit hold)
+    })
+    .text()
 }
 
 // Gives the computer time to move before each group of keys, and the pieces time to arrive after

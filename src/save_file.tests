@@ -350,3 +350,57 @@ fn expect_turns_made(game: HostProcess, turns: Int) {
   expect screen(game).contains("{40 - turns} turns until night")
   expect saved_match().latest().contest.game.turns_left == 40 - turns
 }
+
+test "a key at the very end of the computer's turn doesn't move" with scenarios {
+  sim.set_max_delay(0ms)
+  delay = 1ms * each(448..=460)
+  scenarios.run(program.main, autostart: false, () => {
+    game = launch("--seed 3 --save match")
+    _ = press(game, ["f"])
+    game.type_text(" ")
+    wait(delay)
+    expect screen(game).contains(moving)
+    game.type_text(" ")
+    expect_turns_made(game, 1)
+  })
+}
+
+test "picks still work while the reply is being saved" with scenarios {
+  scenarios.run(program.main, autostart: false, () => {
+    game = launch("--seed 3 --save match")
+    slow_saves_to(1s)
+    _ = press(game, ["f", " ", ""])
+    expect screen(game).contains(moving)
+    game.type_text("df{right}")
+    expect_turns_made(game, 1)
+    game.type_text(right)
+    watch(game, text => text.contains("The line DEF swims upstream."))
+  })
+}
+
+test "keys that are pressed before a game's last reply shows don't skip its scores" with scenarios {
+  scenarios.run(program.main, autostart: false, () => {
+    game = launch("--seed 3 --save match")
+    _ = press(game, ["1f"] + List.filled(39, " "[..]))
+    slow_saves_to(1s)
+    game.type_text(" ")
+    watch(game, text => text.contains(moving))
+    game.type_text("3s")
+    wait(5s)
+    expect_to_say(screen(game), ["Press s to swap sides.", "Next game: easy"])
+  })
+}
+
+test "a key that repeats quickly doesn't hold up the reply" with scenarios {
+  sim.set_max_delay(0ms)
+  scenarios.run(program.main, autostart: false, () => {
+    game = launch("--seed 3 --save match")
+    game.type_text("f ")
+    for _ in 0..250 {
+      game.type_text("a")
+      wait(2ms)
+    }
+
+    expect screen(game).contains("39 turns")
+  })
+}

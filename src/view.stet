@@ -24,6 +24,7 @@ table verdict(outcome: Outcome) -> Str {
 
 // This runs again after every key or timer, so the state changes only inside a handler.
 pub fn show(edit app: App) {
+  app.hold.update()
   ui.with_size((columns, rows) => {
     if columns < board.width or rows < screen_rows {
       ui.text("Make the window at least {board.width} by {screen_rows}. It's {columns} by {rows}.")
@@ -70,13 +71,14 @@ fn screen(edit app: App) {
     app.looking_at = look_back.show(play.history, at)
   } else if edit app.play is some(play) {
     (length, second_level) = (play.history.positions.size, play.history.second_level)
-    play_view.show(edit play)
+    play_view.show(edit play, edit app.hold)
     if keys.is_pressed(:char('v')) { app.looking_at = play.history.positions.size - 1 }
-    if play.contest().can_swap() {
+    is_held = app.hold.shown() is not none
+    if not is_held and play.contest().can_swap() {
       scores(play.history, "The first game is over. Press s to swap sides.")
       if pressed_level() is some(level) { play.choose_second_level(level) }
       if keys.is_pressed(:char('s')) { play.swap_sides() }
-    } else if play.contest().outcome() is some(outcome) {
+    } else if not is_held and play.contest().outcome() is some(outcome) {
       scores(play.history, "{verdict(outcome)} Press n for a new one, or q to quit.")
       if keys.is_pressed(:char('n')) { return app.return_to_menu() }
     }

@@ -4,6 +4,7 @@ import ./contest { Contest }
 import ./game { Game, Move }
 import ./glide
 import ./history { Setup }
+import ./hold
 import ./hunter { Stroke }
 import ./marks { jaw_reach, marked_squares }
 import ./memory_file { MemoryFile }
@@ -50,9 +51,19 @@ fn Screen.render(edit self) {
   }
 }
 
-fn Screen.type_keys(edit self, keys: Str) {
-  @session.send_keys(keys, uses_alt: false)
+// If the computer's turn has just ended, this waits for the screen to show that.
+fn Screen.catch_up(edit self) {
+  if @app.hold.shown() is none { return }
+  for _ in 0..3 {
+    @session.advance(hold.beat)
+    @render()
+  }
+}
+
+fn Screen.type_keys(edit self, typed: Str) {
+  @session.send_keys(typed, uses_alt: false)
   @render()
+  @catch_up()
 }
 
 // Types the keys, and then lets the computer move.
@@ -60,6 +71,7 @@ fn Screen.press(edit self, keys: Str) {
   @type_keys(keys)
   @session.advance(computer_pause)
   @render()
+  @catch_up()
 }
 
 fn Screen.press_until(edit self, keys: Str, text: Str) {
@@ -1431,4 +1443,22 @@ test "a new match has no right to what the one before it saved" {
   seen.file.is_writable = false
   for keys in ["tt", "n", "f"] { seen.press(keys) }
   expect seen.text.contains(question) and seen.app.play is none
+}
+
+fn Screen.pass(edit self, time: Duration) {
+  @session.advance(time)
+  @render()
+}
+
+test "the computer's turn stays on the screen for as long as the program is kept busy" {
+  var seen = screen_at(:computer_moving)
+  for _ in 0..5 { seen.pass(1s) }
+  seen.expect_to_say(["The computer is moving…", "40 turns"])
+
+  // A take-back's save keeps it busy too, even if it comes with the last beat.
+  seen.session.send_keys("u")
+  seen.pass(hold.beat)
+  seen.expect_to_say(["The computer is moving…"])
+  seen.type_keys(" ")
+  seen.expect_same_as(screen_after(["f"]))
 }
