@@ -128,6 +128,7 @@ test "a kill, a power cut or a failing disk loses at most what was being saved" 
 }
 
 const question = "Replace the saved match?"
+const warning = "This file may not be a saved match."
 
 fn expect_to_say(text: Str, phrases: [Str]) {
   for phrase in phrases { expect text.contains(phrase) }
@@ -152,7 +153,7 @@ test "a match that was out of reach at the start is only replaced after y" with 
     game = launch(arguments)
     expect press(game, ["s"]).contains("Not saved") and not screen(game).contains(question)
     main_host().run_function(() => io.rename("away", "usb"))
-    expect_to_say(press(game, ["tt"]), [question, "Not saved"])
+    expect_to_say(press(game, ["tt"]), [question, "usb/match", "Not saved"])
     expect read_file("usb/match") == five_turns
 
     if answer == "n" {
@@ -197,7 +198,7 @@ test "each text that's put in the save's place is asked about, and kept" with sc
     _ = press(game, ["f", " "])
     for text in ["hello", "goodbye"] {
       write_file("match", text)
-      expect press(game, [" "]).contains(question)
+      expect_to_say(press(game, [" "]), [question, warning])
       expect not press(game, ["n"]).contains(question) and read_file("match") == text
     }
 
@@ -402,5 +403,22 @@ test "a key that repeats quickly doesn't hold up the reply" with scenarios {
     }
 
     expect screen(game).contains("39 turns")
+  })
+}
+
+test "the question names the file, and warns if it isn't a match" with scenarios {
+  (folders, shown) = each(("", "│ notes.txt "), ("deep/".repeat(40), "│ …"))
+  scenarios.run(program.main, autostart: false, () => {
+    path = "{folders}notes.txt"
+    write_file(path, "hello")
+    game = launch("--seed 3 --save {path}")
+    expect_to_say(press(game, ["f"]), [question, shown, "notes.txt ", warning])
+    expect_to_say(screen(game), ["y replace it", "n keep it"])
+    expect not press(game, ["n"]).contains(question) and read_file(path) == "hello"
+
+    _ = press(game, ["f", "y", "q"])
+    over_a_match = press(launch("--seed 3 --save {path}"), ["f"])
+    expect_to_say(over_a_match, [question, shown, "notes.txt "])
+    expect not over_a_match.contains(warning)
   })
 }
