@@ -5,6 +5,7 @@ import extra/tui
 import server/scenarios {
   HostProcess, main_host, read_file, remove_file, set_disk_fault, start_command, wait, write_file,
 }
+import ./history { Setup }
 import ./main as program
 
 fn screen(game: HostProcess) -> Text {
@@ -420,5 +421,38 @@ test "the question names the file, and warns if it isn't a match" with scenarios
     over_a_match = press(launch("--seed 3 --save {path}"), ["f"])
     expect_to_say(over_a_match, [question, shown, "notes.txt "])
     expect not over_a_match.contains(warning)
+  })
+}
+
+type PathLength = Int where 0 <= it <= 100
+
+test "wherever it's asked, the question shows as much of any path's end as fits" (
+  length: PathLength,
+  seed: u64,
+  is_mid_match: Bool,
+  is_match: Bool,
+) with scenarios {
+  var rng = random.new(seed), path = "x"
+  for _ in 0..length { path.add(["a", "b", "é", "魚", "/c"][rng.below(5)]) }
+  scenarios.run(program.main, autostart: false, () => {
+    write_file(path, "")
+    remove_file(path)
+    game = launch("--seed 3 --save {path}")
+    if is_mid_match { _ = press(game, ["1f"]) }
+    other_match = record.encode(History.new(Setup { side: :hunter, level: :easy, seed }))
+    write_file(path, if is_match { other_match } else { "hello" })
+    rows = press(game, [if is_mid_match { " " } else { "f" }]).lines()
+
+    top = rows.find_where(row => row.contains(question)) else panic("nothing was asked")
+    shown = rows[top + 1].split_text("│").list()[1].trim()
+    if tui.display_width(path) <= 76 {
+      expect shown == path
+    } else {
+      expect shown.strip_prefix("…") is some(end) and path.ends_with(end)
+      expect tui.display_width(shown) >= 75
+    }
+
+    expect screen(game).contains(warning) != is_match
+    expect_to_say(screen(game), ["y replace it  n keep it", "╮", "╯"])
   })
 }
