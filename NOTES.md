@@ -52,6 +52,7 @@
 - Anything but an ordinary file of at most a megabyte can't be read. A whole match takes under 10 KB.
 - The file is read when the menu opens, and again at `s`, `f` or `c` and before every save, in case another copy has saved since.
 - A file has changed if its bytes have. If those can't be had, its size, time and identity decide.
+- The question shows the path as I gave it, with � for any control character. It's cut only if it's wider than 76 columns.
 - A `y` stands if its save fails, and an `n` stands while the drive is unplugged.
 - A save that fails after it has replaced the file still counts as this match's own.
 - If the disk won't give back a file that could be this match's own save, "Not saved" shows, and nothing is asked or written. It could be if it's the same size, or if the disk won't say.

@@ -38,7 +38,7 @@ The choice is for this match alone, and the winner is decided the same way whate
 - `u` takes back your last move and any reply, as far as your first move of this game. It reopens a game that's over. The same move gets the same reply again. The scores count your take-backs, which don't affect who wins.
 - `v` looks back through both games. Left and Right step, and Up and Down jump to the previous and next catch or escape. Esc or `v` returns to play.
 - The match is saved when it starts, and after every move, swap, take-back and change of level. `c` continues it at its own levels, with the replies that it would have got anyway.
-- A save goes ahead unasked only if the file is missing, holds a finished match, or is still as this match last saved it, was continued from it, or had your `y` to replace it. Otherwise "Not saved" shows, and the game asks "Replace the saved match?" `y` saves your match as it now stands. `n` or Esc keeps the file, and play goes on unsaved, with no more questions unless the file changes. On the menu, they keep the file and start no match.
+- A save goes ahead unasked only if the file is missing, holds a finished match, or is still as this match last saved it, was continued from it, or had your `y` to replace it. Otherwise "Not saved" shows, and the game asks "Replace the saved match?" It shows the file's path, or as much of its end as fits, and adds "This file may not be a saved match." if it can't be read. `y` saves your match as it now stands. `n` or Esc keeps the file, and play goes on unsaved, with no more questions unless the file changes. On the menu, they keep the file and start no match.
 - The file is checked as each save begins. So if two copies save at the same instant, the last may still win, whole. On a slow disk that instant is longer, and whatever else is put in the file during it is lost too.
 - If a save fails, play goes on, and "Not saved" shows until one succeeds. Only then does quitting in mid-match ask first.
 

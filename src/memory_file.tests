@@ -4,6 +4,8 @@ import ./save_file { SaveFile }
 pub data MemoryFile { contents: Text? = none, is_writable: Bool = true, writes: Int = 0 }
 
 pub MemoryFile is SaveFile {
+  fn name(self) -> Text { "match" }
+
   fn read(self) -> SaveFile.read {
     if @contents is some(text) { :ok(:bytes(text.bytes)) } else { :ok(:missing) }
   }

@@ -7,6 +7,7 @@ import ./record
 pub type Contents = bytes(List<u8>) | missing | unread(io.Stat?)
 
 pub port SaveFile {
+  name() readonly -> Text
   read() readonly within forever -> Contents
   write(contents: Str) keeps within forever -> saved | failed
 }
@@ -58,6 +59,8 @@ const max_bytes = 1_000_000
 pub data OnDisk { path: Path? }
 
 pub OnDisk is SaveFile {
+  fn name(self) -> Text { @path?.display() else "" }
+
   fn read(self) -> SaveFile.read {
     path = @path else return :ok(:missing)
     stat = (io.stat(path) catch _ { return :ok(:unread(none)) }) else return :ok(:missing)

@@ -456,3 +456,11 @@ test "wherever it's asked, the question shows as much of any path's end as fits"
     expect_to_say(screen(game), ["y replace it  n keep it", "╮", "╯"])
   })
 }
+
+test "control characters in a path don't push its end out of the question" with scenarios {
+  scenarios.run(program.main, autostart: false, () => {
+    path = "\x1b[2J\x07".repeat(30) + "notes.txt"
+    write_file(path, "hello")
+    expect_to_say(press(launch("--save {path}"), ["f"]), ["│ …", "notes.txt │"])
+  })
+}

@@ -1,4 +1,6 @@
 // Chooses the screen, and handles the keys that lead from one to another.
+import printf
+import unicode
 import extra/term_ui as ui
 import extra/tui { Style }
 import ./app { App }
@@ -11,9 +13,11 @@ import ./keys
 import ./look_back
 import ./pages
 import ./play_view
-import ./save_file
+import ./save_file { SaveFile }
 
 const screen_rows = 24
+const dialog_width = 50
+const dialog_frame = 4  // the columns that its borders and padding take
 const scores_border = Style { color: :yellow, bold: true }
 
 table verdict(outcome: Outcome) -> Str {
@@ -33,8 +37,8 @@ pub fn show(edit app: App) {
       ui.column(height: :fill, padding: margins, () => screen(edit app))
 
       // A reply's save can raise this behind the other question, and it then waits its turn.
-      if app.saver.question() is not none and not app.is_confirming_quit {
-        replace_dialog(edit app)
+      if not app.is_confirming_quit and app.saver.question() is some(found) {
+        replace_dialog(edit app, found.saved is :unreadable)
       }
     }
   })
@@ -56,7 +60,7 @@ pub fn show(edit app: App) {
 fn screen(edit app: App) {
   // Looking back never changes the match or its file.
   claim if old app.play is not none and old app.looking_at is not none {
-    identical(app.play, old app.play) and save_file.SaveFile.write never called
+    identical(app.play, old app.play) and SaveFile.write never called
   }
 
   // Nothing in a match changes the level for a new one.
@@ -108,8 +112,13 @@ fn menu(edit app: App) {
   if app.saved is :found(_) and keys.is_pressed(:char('c')) { app.resume() }
 }
 
-fn replace_dialog(edit app: App) {
-  ui.dialog("replace", "Replace the saved match?", () => {
+fn replace_dialog(edit app: App, is_unreadable: Bool) {
+  name = printf.replace_control_chars(SaveFile.name())
+  path = unicode.truncate_start(name, board.width - dialog_frame)
+  width = max(dialog_width, unicode.display_width(path) + dialog_frame)
+  ui.dialog("replace", "Replace the saved match?", width: :fixed(width), () => {
+    ui.label(path)
+    if is_unreadable { ui.label("This file may not be a saved match.") }
     if keys.is_pressed(:char('y'), help: "replace it") { app.answer(:replace) }
     if keys.is_pressed(:char('n'), help: "keep it") or keys.is_pressed(:escape) {
       app.answer(:keep)
