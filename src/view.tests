@@ -1462,3 +1462,14 @@ test "the computer's turn stays on the screen for as long as the program is kept
   seen.type_keys(" ")
   seen.expect_same_as(screen_after(["f"]))
 }
+
+test "every change of the next game's level is saved, even back to the first game's" {
+  var seen = screen_after(["{each(1..=3)}f"])
+  seen.press_until(" ", "Next game")
+  for at in [each(0..3), each(0..3)] {
+    seen.press("{at + 1}")
+    var next_run = seen.reopened()
+    next_run.press("c")
+    next_run.expect_to_say(["Next game: {Level.all[at].name} (1-3 to change)"])
+  }
+}
