@@ -15,7 +15,7 @@ The river is 11 squares long and 7 wide, and upstream is to the right. In each t
 
 **The shoal** moves one fish, or one straight line of touching fish, by a square. Type a fish's letter, or the letters at both ends of a line, and then an arrow. Space waits. If one of those fish is in the wake (`~`), `r` rides them all three squares upstream, through clear water. A fish that leaves by the right edge is safe. `!` marks the squares that the jaw threatens.
 
-**The hunter** steers with the arrows. The way that it faces paddles a square, the opposite way backs up, and the other two turn it about its sail. It can't turn twice running. `l` lunges two squares and `t` thrashes in place. The first press shows what a stroke would do, and a second press, or Enter, makes it. A fish is caught only where the jaw lands. One that would be left under the sail or the tail blocks the stroke. The jaw can't reach the river's four corners, but a fish that hides in one doesn't get through.
+**The hunter** steers with the arrows. The way that it faces paddles a square, the opposite way backs up, and the other two turn it about its sail. It can't turn twice running. `l` lunges two squares and `t` thrashes in place. The first press shows what a stroke would do, and a second press, or Enter, makes it. A held key counts as many presses, so it can confirm its own preview. A fish is caught only where the jaw lands. One that would be left under the sail or the tail blocks the stroke. The jaw can't reach the river's four corners, but a fish that hides in one doesn't get through.
 
 **While "The computer is moving…" shows,** you can pick fish, but keys that would move do nothing, however slow your disk is.
 
@@ -37,7 +37,7 @@ The choice is for this match alone, and the winner is decided the same way whate
 
 - `u` takes back your last move and any reply, as far as your first move of this game. It reopens a game that's over. The same move gets the same reply again. The scores count your take-backs, which don't affect who wins.
 - `v` looks back through both games. Left and Right step, and Up and Down jump to the previous and next catch or escape. Esc or `v` returns to play.
-- The match is saved when it starts, and after every move, swap, take-back and change of level. `c` continues it at its own levels, with the replies that it would have got anyway.
+- The match is saved when it starts, and after every move, swap, take-back and change of level. `c` continues it at its own levels, with the replies that it would have got anyway. A version whose computer plays differently can't open older matches.
 - A save goes ahead unasked only if the file is missing, holds a finished match, or is still as this match last saved it, was continued from it, or had your `y` to replace it. Otherwise "Not saved" shows, and the game asks "Replace the saved match?" It shows the file's path, or as much of its end as fits, and adds "This file may not be a saved match." if it can't be read. `y` saves your match as it now stands. `n` or Esc keeps the file, and play goes on unsaved, with no more questions unless the file changes. On the menu, they keep the file and start no match.
 - The file is checked as each save begins. So if two copies save at the same instant, the last may still win, whole. On a slow disk that instant is longer, and whatever else is put in the file during it is lost too.
 - If a save fails, play goes on, and "Not saved" shows until one succeeds. Only then does quitting in mid-match ask first.
@@ -114,8 +114,8 @@ The proofs stop at the actions, such as "swim upstream", and at the position tha
 - That `--seed` repeats a match, and that the hunter's lane varies between matches.
 - How well the computer plays, and how far each level looks ahead. It's proved to score swimming its last fish out above leaving any in the river, but that it then does so is only tested.
 - What a look back shows, and where its keys lead. Tests step and jump through whole matches.
-- That every change is saved, what the menu says of the file, when "Not saved" shows, and what the answers to the two questions do. Tests also play whole matches with random take-backs, looks back and restarts, and compare them with playing straight through.
-- Reading and writing the file itself. Tests run the program on a simulated disk, with kills, power cuts, failures and two copies at once.
+- That every change is saved, what the menu says of the file, when "Not saved" shows, when the two questions are asked, what they say and what their answers do. Tests compare each save with a model of the rule, while the file is changed and the disk fails. They also play whole matches with random take-backs, looks back and restarts, and compare them with playing straight through.
+- Reading and writing the file itself. Tests run the program on a simulated disk, with kills, power cuts, failures, slow saves and two copies at once.
 - That nothing else panics.
 
 Random games are also compared with a separate, plain version of the rules.
