@@ -76,7 +76,7 @@ These hold for every position and every move. Unless it says so, a proof doesn't
 - A game's level never changes, and the computer's search is given that level on every move. The search always ends, has a move to consider until the game is over, and chooses a legal one.
 - Apart from the swap and a take-back, each action of yours or the computer's makes at most one move, under the same rules. You can't move for the computer.
 - In your turn, a legal move is accepted. A refused one leaves a notice, and doesn't use up the turn. That the fish you've picked are recognized as a line is only tested.
-- When the computer's turn ends, the screen is held in it, and no key makes your move in that turn or during the hold. That the hold lasts just until the waiting keys have been handled is only tested, on a simulated disk that takes up to two seconds a save.
+- However the computer's turn ends, a hold begins, and no key makes your move in that turn or during the hold. That the screen shows the computer's turn during the hold, and that it lasts just until the waiting keys have been handled, is only tested, on a simulated disk that takes up to two seconds a save.
 - Your swim moves every fish that's picked, and no other.
 - Picking fish, dropping them, or swimming with none picked never uses up the turn.
 - You never make a stroke that wasn't being previewed. Confirming one gives exactly the previewed position, and never panics.
@@ -91,8 +91,8 @@ These hold for every position and every move. Unless it says so, a proof doesn't
 - If what the game saved opens, it's the same match, with the same history, levels and take-back count. That it does open, and that `c` then carries on from it, is only tested.
 - Whatever a file holds, working out its match always ends. That can only panic by running out of stack, or in the computer's search, which only gets legal positions.
 - If `s` or `f` finds an unfinished match or a file that can't be read, it asks, and writes nothing.
-- A save writes only if it has just found the file missing, holding a finished match, holding what's on record as this match's own, or as it was when you agreed to replace it. Only your answer gives that agreement, and an `n` never writes.
-- A save that finds what's on record as this match's own leaves no question. Keeping that record right is only tested.
+- A save writes only if it has just found the file missing, holding a finished match, holding what's on record as this match's own, or holding what you're on record as agreeing to replace. No save records an agreement, or carries one over to a different file. Choosing to keep the file writes nothing.
+- A save that finds what's on record as this match's own leaves no question. That the right things are put on record is only tested.
 
 The compiler also checks that only `main` draws from the system's random numbers, that only one module uses files, that only one asks it to write, and that every key is listened for through the one module that ignores case.
 

@@ -56,7 +56,7 @@ pub fn App.start_or_ask(edit self, side: Side) {
   // It overwrites nothing but a finished match.
   claim if not (@saved is :missing
       or (@saved is :found(kept) and kept.latest().contest.outcome() is not none)) {
-    SaveFile.write never called and @replacing_as == side
+    SaveFile.write never called and @replacing_as == side and @saver.question() is not none
   }
 
   // Another copy may have saved since the menu opened.

@@ -39,6 +39,8 @@ pub fn Saver.question(self) -> read Found? {
 }
 
 pub fn Saver.settle(edit self, answer: Answer) {
+  claim @answer == answer
+
   asked = @other else panic("nothing was asked")
   @answer = answer
 
