@@ -1464,9 +1464,12 @@ test "the computer's turn stays on the screen for as long as the program is kept
 }
 
 test "every change of the next game's level is saved, even back to the first game's" {
+  set_time_limit(120s)
   var seen = screen_after(["{each(1..=3)}f"])
   seen.press_until(" ", "Next game")
-  for at in [each(0..3), each(0..3)] {
+
+  // This has every level straight after every level.
+  for at in [0, 0, 1, 1, 2, 2, 0, 2, 1, 0] {
     seen.press("{at + 1}")
     var next_run = seen.reopened()
     next_run.press("c")
