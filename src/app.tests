@@ -1,4 +1,4 @@
-import ./memory_file { MemoryFile }
+import ./testing/memory_file { MemoryFile }
 
 with SaveFile = MemoryFile {}
 

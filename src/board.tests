@@ -1,7 +1,7 @@
 import random
 import ./computer
 import ./game { Move, StartingLane }
-import ./marks { jaw_reach, marked_squares }
+import ./testing/marks { jaw_reach, marked_squares }
 
 fn opening() -> Scene {
   game = Game.new(3)

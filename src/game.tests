@@ -1,4 +1,4 @@
-import ./diagram { hunter_in, shoal_in }
+import ./testing/diagram { hunter_in, shoal_in }
 
 fn after_stroke_in(picture: Str, stroke: Stroke) -> Game {
   start = Game { shoal: shoal_in(picture), hunter: hunter_in(picture), to_move: :hunter }

@@ -4,6 +4,7 @@ import sockets { FakeSignals }
 import system { FakeEnv, FakeLog, FakeStdin, FakeStdout }
 import unix { FakeTerminal }
 import extra/tui
+import ./testing/keystrokes { right, up }
 
 with Env = FakeEnv.new(),
   Log = FakeLog.new(),
@@ -94,15 +95,13 @@ fn screen_after(start: Str, bursts: [Str]) -> Text {
 
 test "Esc and a letter that arrive together drop one fish and pick another" {
   run_as_written()
-  expect screen_after("f", ["a", "\x1bd", "\x1b[C"]).contains("Fish D swims upstream.")
+  expect screen_after("f", ["a", "\x1bd", right]).contains("Fish D swims upstream.")
 }
 
 test "keys do the same whether they arrive together or one at a time" {
   run_as_written()
-  (start, keys) = each(
-    ("f", ["a", "d", "\x1b[C", "\x1b", "?", "q"]),
-    ("s", ["l", "\r", "\x1b[A", "\x1b", "?", "q"]),
-  )
+  (start, keys) =
+    each(("f", ["a", "d", right, "\x1b", "?", "q"]), ("s", ["l", "\r", up, "\x1b", "?", "q"]))
 
   // The first of these keys has picked a fish or previewed a stroke by the time the two arrive.
   (one, other) = (each(keys), each(keys))
@@ -114,6 +113,6 @@ test "keys do the same whether they arrive together or one at a time" {
 test "a capital that arrives with Esc does what its small letter does" {
   run_as_written()
   letter = "{each("abcdefghijklmnopqrstuvwxyz".char_list())}"
-  expect screen_after("f", ["a", "\x1b{letter.upper_ascii()}", "c", "\x1b[C"])
-    == screen_after("f", ["a", "\x1b{letter}", "c", "\x1b[C"])
+  expect screen_after("f", ["a", "\x1b{letter.upper_ascii()}", "c", right])
+    == screen_after("f", ["a", "\x1b{letter}", "c", right])
 }

@@ -1,7 +1,5 @@
 import ./glide
-
-const right = "\x1b[C"
-const up = "\x1b[A"
+import ./testing/keystrokes { right, up }
 
 fn render(edit session: ui.Session, edit play: Play) -> Text {
   // No key waits here, so any hold is dropped at once.

@@ -7,6 +7,8 @@ import server/scenarios {
 }
 import ./history { Setup }
 import ./main as program
+import ./testing/keystrokes { down, left, right }
+import ./testing/wording { expect_saved_unasked, expect_to_say, moving, question, warning }
 
 fn screen(game: HostProcess) -> Text {
   var pane = tui.Pane.new(80, 24, 0)
@@ -42,7 +44,7 @@ test "a match continues after q or a kill" with scenarios {
     expect screen(second).contains("game 1 as the spinosaurus")
     expect screen(second).contains("normal, 38 turns")
     expect press(second, ["f"]).contains("Replace the saved match?")
-    expect press(second, ["n", "3", "c", "\x1b[D", "\x1b[D"])
+    expect press(second, ["n", "3", "c", left, left])
       .contains("The spinosaurus paddles. B is caught!\nThe line DEF swims upstream.")
   })
 }
@@ -94,7 +96,7 @@ test "when two copies save at once, one wins, whole, and the other then asks" wi
     _ = press(other, ["c", "a"])
     simulate(only: [], () => {
       one.type_text(" ")
-      other.type_text("\x1b[C")
+      other.type_text(right)
       wait(2s)
     })
 
@@ -126,17 +128,6 @@ test "a kill, a power cut or a failing disk loses at most what was being saved" 
 
     expect [two_turns, taken_back].has(read_file("match"))
   })
-}
-
-const question = "Replace the saved match?"
-const warning = "This file may not be a saved match."
-
-fn expect_to_say(text: Str, phrases: [Str]) {
-  for phrase in phrases { expect text.contains(phrase) }
-}
-
-fn expect_saved_unasked(text: Str) {
-  expect not text.contains(question) and not text.contains("Not saved")
 }
 
 // Presses the same keys in each turn, until the game is over.
@@ -252,9 +243,6 @@ test "however the disk fails, a match never asks about its own saves" with scena
   })
 }
 
-const moving = "The computer is moving…"
-const right = "\x1b[C"
-
 // A save syncs twice.
 fn slow_saves_to(time: Duration) { set_disk_fault(:slow(time / 2)) }
 
@@ -321,7 +309,7 @@ test "however slow a save is, keys make no move while the words show, and do onc
   // No program can tell a key that's pressed while a frame is on its way from one just after it.
   sim.set_max_delay(0ms)
   (start, move) = if is_hunter { ("s", "tt") } else { ("f", " ") }
-  choices = [move, move, "a", "l", "\r", "r", right, "\x1b[B", "\x1b", "vv", "??", "u"]
+  choices = [move, move, "a", "l", "\r", "r", right, down, "\x1b", "vv", "??", "u"]
   var rng = random.new(seed), turns_made = 2
   scenarios.run(program.main, autostart: false, () => {
     game = launch("--seed 3 --save match")

@@ -1,5 +1,5 @@
 import random
-import ./diagram { shoal_in }
+import ./testing/diagram { shoal_in }
 import ./river { Square }
 
 fn picked(picture: Str, ids: [FishId]) -> Selection {

@@ -1,4 +1,4 @@
-import ./diagram { hunter_in, shoal_in }
+import ./testing/diagram { hunter_in, shoal_in }
 
 // Moves the line from a to b, or just a if there's no b.
 fn swum(picture: Str, swim: Swim) -> Shoal {

@@ -6,14 +6,16 @@ import ./glide
 import ./history { Setup }
 import ./hold
 import ./hunter { Stroke }
-import ./marks { jaw_reach, marked_squares }
-import ./memory_file { MemoryFile }
+import ./testing/marks { jaw_reach, marked_squares }
+import ./testing/memory_file { MemoryFile }
 import ./play_view { computer_pause }
 import ./record
 import ./report
 import ./river { Direction, Square }
 import ./save_file { SaveFile }
 import ./shoal { Shoal }
+import ./testing/keystrokes { arrow, down, keys_for, left, letter_at, right, up }
+import ./testing/wording { question }
 
 // With this file, q asks first.
 const unwritable = MemoryFile { is_writable: false }
@@ -145,42 +147,6 @@ test "a match is played at the level that was chosen on the menu" {
   expect seen.app.play?.level() == level
 }
 
-// The arrow keys, clockwise around the screen.
-const arrows: [(Direction, Str); 4] = [
-  (:upstream, "\x1b[C"),
-  (:south, "\x1b[B"),
-  (:downstream, "\x1b[D"),
-  (:north, "\x1b[A"),
-]
-
-fn arrow(direction: Direction, quarter_turns: Int = 0) -> Str {
-  at = arrows.find_where(key => key.0 == direction) else panic("every direction has a key")
-  arrows[(at + quarter_turns) % 4].1
-}
-
-fn letter_at(game: Game, square: Square) -> Char {
-  id = game.shoal.fish.find(:swimming(square)) else panic("there's no fish there")
-  "ABCDEFGHIJKL".char_list()[id]
-}
-
-// What README.md says to type for this move.
-fn keys_for(game: Game, move: Move) -> Text {
-  facing = game.hunter.facing
-  match move {
-    :wait => " "
-    :swim(line, swim) => {
-      key = if swim is :ride { "r" } else { arrow(swim.direction) }
-      "{letter_at(game, line.first)}{letter_at(game, line.last)}{key}"
-    }
-    :stroke(:paddle) => "{arrow(facing)}\r"
-    :stroke(:turn_right) => "{arrow(facing, 1)}\r"
-    :stroke(:back) => "{arrow(facing, 2)}\r"
-    :stroke(:turn_left) => "{arrow(facing, 3)}\r"
-    :stroke(:lunge) => "ll"
-    :stroke(:thrash) => "tt"
-  }
-}
-
 fn Screen.contest(self) -> Contest { @app.play?.contest() else panic("it's on the menu") }
 
 // Lets the computer move if it's going to, and the pieces arrive.
@@ -281,7 +247,7 @@ test "keys don't reach the game from behind the question or the rules" {
   seen.settle()
   before = seen.text
   seen.press(each("q", "?"))
-  seen.press("tta{arrow(:upstream)} ")
+  seen.press("tta{right} ")
   seen.press("\x1b")
   expect seen.text == before
 }
@@ -506,7 +472,7 @@ fn Screen.news(self) -> Text {
 }
 
 test "a preview tells of a catch, and then so does the news" {
-  var seen = screen_after(["s", "ll", "ll", arrow(:downstream)])
+  var seen = screen_after(["s", "ll", "ll", left])
   expect seen.news() == "Preview: The spinosaurus paddles. B is caught!"
   seen.take_turn("\r")
   expect seen.news().starts_with("The spinosaurus paddles. B is caught!")
@@ -702,14 +668,7 @@ test "the marks show in the second game too, and at every level" {
   seen.swim_checking_marks(1)
 }
 
-const right = "\x1b[C"
-const left = "\x1b[D"
-const up = "\x1b[A"
-const down = "\x1b[B"
-
-fn Screen.expect_to_say(self, texts: [Str]) {
-  for text in texts { expect @text.contains(text) }
-}
+fn Screen.expect_to_say(self, phrases: [Str]) { wording.expect_to_say(@text, phrases) }
 
 test "u brings back a caught fish, the turns and the news, as far as the start" {
   var seen = screen_after(["f", "ac{right}", right])
@@ -1261,8 +1220,6 @@ test "the choice fits below the longest news, with the largest take-back count" 
 
   expect frame.text().lines()[23].contains("moves taken back ─── u take back   v look back")
 }
-
-const question = "Replace the saved match?"
 
 // The file of a match at easy after this many moves and swaps, in which the player does nothing.
 fn idle_match(seed: u64, length: Int) -> Text {

@@ -1,4 +1,4 @@
-import ./diagram { hunter_in, shoal_in }
+import ./testing/diagram { hunter_in, shoal_in }
 import ./hunter { Stroke }
 
 fn washed(picture: Str, stroke: Stroke) -> Shoal {

@@ -1,9 +1,9 @@
 // Positions as pictures, for tests. A picture is the top left corner of the river, with a slash
 // between lanes. J, S and T are the jaw, the sail and the tail, and a to l are fish. A fish that
 // isn't in the picture has escaped.
-import ./hunter { Hunter }
-import ./river { Direction, Square }
-import ./shoal { Shoal }
+import ../hunter { Hunter }
+import ../river { Direction, Square }
+import ../shoal { Shoal }
 
 fn find(picture: Str, mark: u8) -> Square? {
   for lane, row in picture.split('/').list() {

@@ -1,7 +1,7 @@
 // Where the `!` marks belong and where they're drawn, for tests.
-import ./game { Game }
-import ./hunter { Stroke }
-import ./river { Square }
+import ../game { Game }
+import ../hunter { Stroke }
+import ../river { Square }
 
 // The new squares that the jaw could land on, if no fish were in the way.
 pub fn jaw_reach(game: Game) -> Set<Square> {

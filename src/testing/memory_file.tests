@@ -1,5 +1,5 @@
 // A save file in memory, for tests.
-import ./save_file { SaveFile }
+import ../save_file { SaveFile }
 
 pub data MemoryFile { contents: Text? = none, is_writable: Bool = true, writes: Int = 0 }
 
