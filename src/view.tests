@@ -1,85 +1,18 @@
 import random
 import ./computer
-import ./contest { Contest }
 import ./game { Game, Move }
-import ./glide
 import ./history { Setup }
 import ./hold
 import ./hunter { Stroke }
 import ./testing/marks { jaw_reach, marked_squares }
-import ./testing/memory_file { MemoryFile }
+import ./testing/memory_file { MemoryFile, unwritable }
 import ./play_view { computer_pause }
 import ./record
 import ./report
 import ./river { Direction, Square }
-import ./save_file { SaveFile }
-import ./shoal { Shoal }
 import ./testing/keystrokes { arrow, down, keys_for, left, letter_at, right, up }
 import ./testing/wording { question }
-
-// With this file, q asks first.
-const unwritable = MemoryFile { is_writable: false }
-
-type Screen {
-  app: App,
-  session: ui.Session,
-  file: MemoryFile,
-  text: Text = "",
-  highlighted: List<Text> = [],
-}
-
-fn Screen.new(
-  seed: u64 = 1,
-  size: (Int, Int) = (80, 24),
-  file: MemoryFile = MemoryFile {},
-) -> Screen {
-  app = with SaveFile = copy file { App.new(seed) }
-  var opened = Screen { app, session: ui.Session.new(size), file }
-  opened.render()
-  opened
-}
-
-fn Screen.render(edit self) {
-  frame = @session.render((edit provider) => with ui.View = edit provider {
-    with SaveFile = edit @file { show(edit @app) }
-  })
-
-  @text = frame.text()
-  @highlighted.clear()
-  for row in frame.runs() {
-    for run in row {
-      if run.style.reverse { @highlighted.push(run.text.trim()) }
-    }
-  }
-}
-
-// If the computer's turn has just ended, this waits for the screen to show that.
-fn Screen.catch_up(edit self) {
-  if @app.hold.shown() is none { return }
-  for _ in 0..3 {
-    @session.advance(hold.beat)
-    @render()
-  }
-}
-
-fn Screen.type_keys(edit self, typed: Str) {
-  @session.send_keys(typed, uses_alt: false)
-  @render()
-  @catch_up()
-}
-
-// Types the keys, and then lets the computer move.
-fn Screen.press(edit self, keys: Str) {
-  @type_keys(keys)
-  @session.advance(computer_pause)
-  @render()
-  @catch_up()
-}
-
-fn Screen.press_until(edit self, keys: Str, text: Str) {
-  for _ in 0..40 { @press(keys) }
-  expect @text.contains(text)
-}
+import ./testing/screen { Screen, screen_after }
 
 test "a player who does nothing on either side loses the match" {
   var seen = Screen.new()
@@ -147,68 +80,6 @@ test "a match is played at the level that was chosen on the menu" {
   expect seen.app.play?.level() == level
 }
 
-fn Screen.contest(self) -> Contest { @app.play?.contest() else panic("it's on the menu") }
-
-// Lets the computer move if it's going to, and the pieces arrive.
-fn Screen.settle(edit self) {
-  for _ in 0..glide.frames { @press("") }
-}
-
-// The tallies are right, each fish is drawn on its own square, and no other fish is drawn.
-fn Screen.expect_to_show(self, game: Game) {
-  fish = game.shoal
-  expect @text.contains(
-    "Swimming {fish.swimming()}   Escaped {fish.escaped()}   Caught {fish.caught()}"
-  )
-  expect @text.lines()[0].contains(" {game.turns_left} turn")
-  expect @text.count("┼┼") == fish.swimming()
-  for each_fish in fish.fish {
-    :swimming(at) = each_fish else continue
-    expect @text.lines()[3 + 2 * at.lane].char_list()[7 * at.column + 2] == letter_at(game, at)
-  }
-}
-
-// Types the moves that a player of this level would choose, and returns how the fish ended.
-fn Screen.finish_game(edit self, skill: Level) -> Shoal {
-  var rng = random.new(1)
-  @settle()
-  while not @contest().game.is_over() {
-    game = @contest().game
-    move = computer.choose(game, skill, edit rng)
-    @session.send_keys(keys_for(game, move))
-    @render()
-    expect @contest().game == game.after(move)
-    @settle()
-    @expect_to_show(@contest().game)
-  }
-
-  @contest().game.shoal
-}
-
-fn tally(fish: Shoal) -> Text {
-  "{fish.escaped()} got through, {fish.caught()} caught, {fish.swimming()} still swimming"
-}
-
-// Plays both games, and returns how many more fish the player got through than the computer.
-fn Screen.finish_match(edit self, skill: Level) -> Int {
-  @settle()
-  start = @contest()
-  first = @finish_game(skill)
-  @press("s")
-  leader = if start.human_side is :shoal { "You" } else { "The computer" }
-  expect @text.contains("{leader} got {first.escaped()} through")
-  expect @contest().game.hunter == start.game.hunter
-
-  // The first game's picks and news are gone.
-  expect @highlighted.is_empty() and not @text.contains("The spinosaurus ")
-  second = @finish_game(skill)
-
-  (mine, theirs) = if start.human_side is :shoal { (first, second) } else { (second, first) }
-  expect @text.contains("Your shoal:        {tally(mine)}")
-  expect @text.contains("Computer's shoal:  {tally(theirs)}")
-  mine.escaped() - theirs.escaped()
-}
-
 test "in a whole match from the keyboard, the screen shows the real position and the real winner" {
   set_time_limit(120s)
 
@@ -261,16 +132,6 @@ test "the keys of play can't skip a game's result" {
   expect seen.contest() == ended
 }
 
-// The river, with everything blanked but the fish and the hunter.
-fn Screen.pieces(self) -> Text {
-  var picture = ""
-  for char in @text.lines()[3..17].join("\n").chars {
-    picture.push_char(if char is 'A'..='L' | '▀' | '▄' | '█' | '\n' { char } else { ' ' })
-  }
-
-  picture.lines().map(line => line.trim_end()).join("\n")
-}
-
 test "a preview draws the position after the stroke, and Esc drops it" {
   var seen = Screen.new()
   seen.press("1s")
@@ -296,18 +157,6 @@ test "the chosen level is highlighted, and so are the picked fish" {
   expect seen.highlighted == ["3 hard"]
   seen.press("fac")
   expect seen.highlighted == ["><A>┼┼", "><B>┼┼", "><C>┼┼"]
-}
-
-// Starts with `--seed 3`, and waits for the player's turn after each group of keys.
-fn screen_after(groups: [Str], file: MemoryFile = MemoryFile {}) -> Screen {
-  var seen = Screen.new(3, file: file)
-  for keys in groups { seen.take_turn(keys) }
-  seen
-}
-
-fn Screen.take_turn(edit self, keys: Str) {
-  @press(keys)
-  @settle()
 }
 
 test "with Caps Lock on, Q quits from the menu" { expect screen_after(["Q"]).session.has_quit() }
@@ -417,12 +266,6 @@ fn screen_at(place: Place) -> Screen {
   seen
 }
 
-fn Screen.expect_same_as(self, other: Screen) {
-  expect @text == other.text and @highlighted == other.highlighted
-  expect @app.play?.contest() == other.app.play?.contest()
-    and @session.has_quit() == other.session.has_quit()
-}
-
 test "on every screen, each capital does what its small letter does" {
   set_time_limit(120s)
   var start = screen_at(each(Place.all))
@@ -463,12 +306,6 @@ test "typing any of the letters as capitals never changes what happens" (
     mixed.press("")
     mixed.expect_same_as(small)
   }
-}
-
-// The words between the river and the prompt or the scores, unwrapped.
-fn Screen.news(self) -> Text {
-  rows = @text.lines()[18..21].filter(row => not row.starts_with("╭") and not row.starts_with("│"))
-  rows.join(" ").trim()
 }
 
 test "a preview tells of a catch, and then so does the news" {
@@ -614,8 +451,6 @@ test "a stroke through a crowd of waiting fish is put in the right words" {
   expect said.contains("are pushed") and said.contains("are pulled")
 }
 
-fn Screen.marks(self) -> Set<Square> { marked_squares(@text.lines()[2..18]) }
-
 test "the same four squares stay marked as a line is picked" {
   var seen = screen_after(["f"])
   marked = seen.marks()
@@ -667,8 +502,6 @@ test "the marks show in the second game too, and at every level" {
   seen.press("s")
   seen.swim_checking_marks(1)
 }
-
-fn Screen.expect_to_say(self, phrases: [Str]) { wording.expect_to_say(@text, phrases) }
 
 test "u brings back a caught fish, the turns and the news, as far as the start" {
   var seen = screen_after(["f", "ac{right}", right])
@@ -731,7 +564,7 @@ test "u reopens a game or the match, but never crosses the swap, and the scores 
 
 test "the scores keep their count when long news pushes them to the last row" {
   var seen = screen_after(["f", " ", "u"])
-  history = seen.app.play?.history else panic("it's on the menu")
+  history = seen.history()
   frame = seen.session.render((edit provider) => with ui.View = edit provider {
     ui.spacer()
     scores(history, "")
@@ -794,7 +627,7 @@ test "a look back shows every position of a match, and jumps to every catch and 
   var seen = Screen.new()
   seen.press(each("1s", "1f"))
   _ = seen.finish_match(:normal)
-  positions = seen.app.play?.history.positions else panic("it's on the menu")
+  positions = seen.history().positions
   seen.press("v" + left.repeat(positions.size))
   var eventful = List<Text>()
   for position in positions {
@@ -819,10 +652,6 @@ test "a look back shows every position of a match, and jumps to every catch and 
     expect seen.text == text
     seen.press(up)
   }
-}
-
-fn Screen.expect_saved(self) {
-  if @app.play is some(play) { expect @file.contents == record.encode(play.history) }
 }
 
 test "the file holds the match after every key and reply, and a look back changes neither" (
@@ -869,9 +698,6 @@ test "a failed save shows on every screen" {
   seen.press_until(" ", "Press s to swap sides.")
   seen.expect_to_say(["Not saved"])
 }
-
-// The menu of the next run, which has another seed.
-fn Screen.reopened(self) -> Screen { Screen.new(4, file: @file) }
 
 test "c continues at the match's own level and seed, as if there had been no break" {
   var straight = screen_after(["s", "ll", "ll"])
@@ -1029,10 +855,6 @@ test "the rules explain the marks, the keys that remember and the levels, with n
 test "a preview's prompt says that Esc drops it" {
   prompt = screen_after(["s", "l"]).text.lines()[21]
   expect prompt == "Press the same key again, or Enter, to make this stroke. Esc drops it."
-}
-
-fn Screen.expect_level(self, level: Level) {
-  expect @text.lines()[0].contains("  Level {level.name}  ")
 }
 
 test "the top row names the level, in play and in a look back" {
@@ -1290,10 +1112,6 @@ fn SavingModel.save(edit self, match_now: Str, is_writable: Bool) {
   if not @is_unsaved { self = SavingModel { contents: match_now, own: match_now } }
 }
 
-fn Screen.match_now(self) -> Text {
-  record.encode(@app.play?.history else panic("it's on the menu"))
-}
-
 test "whatever happens to the file, a save replaces only what it may, and asks just once" (
   seed: u64,
 ) {
@@ -1304,7 +1122,7 @@ test "whatever happens to the file, a save replaces only what it may, and asks j
   var model = SavingModel { contents: seen.file.contents, own: seen.file.contents }
   var earlier_files = other_files
   for _ in 0..60 {
-    before = seen.match_now()
+    before = record.encode(seen.history())
     var is_told_to_save = false
     match rng.below(8) {
       0 => {
@@ -1331,8 +1149,8 @@ test "whatever happens to the file, a save replaces only what it may, and asks j
       }
     }
 
-    if is_told_to_save or seen.match_now() != before {
-      model.save(seen.match_now(), seen.file.is_writable)
+    if is_told_to_save or record.encode(seen.history()) != before {
+      model.save(record.encode(seen.history()), seen.file.is_writable)
     }
 
     expect seen.file.contents == model.contents
@@ -1400,11 +1218,6 @@ test "a new match has no right to what the one before it saved" {
   seen.file.is_writable = false
   for keys in ["tt", "n", "f"] { seen.press(keys) }
   expect seen.text.contains(question) and seen.app.play is none
-}
-
-fn Screen.pass(edit self, time: Duration) {
-  @session.advance(time)
-  @render()
 }
 
 test "the computer's turn stays on the screen for as long as the program is kept busy" {

@@ -17,3 +17,6 @@ pub MemoryFile is SaveFile {
     :saved
   }
 }
+
+// With this file, q asks first.
+pub const unwritable = MemoryFile { is_writable: false }

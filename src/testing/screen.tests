@@ -1,0 +1,196 @@
+// Runs the whole view with no terminal, on a file in memory. Time passes only when a test waits.
+import random
+import extra/term_ui as ui
+import ../app { App }
+import ../computer { Level }
+import ../contest { Contest }
+import ../game { Game }
+import ../glide
+import ../history { History }
+import ../hold
+import ../play_view { computer_pause }
+import ../record
+import ../river { Square }
+import ../save_file { SaveFile }
+import ../shoal { Shoal }
+import ../view
+import ./keystrokes { keys_for, letter_at }
+import ./marks { marked_squares }
+import ./memory_file { MemoryFile }
+import ./wording
+
+pub data Screen {
+  app: App,
+  session: ui.Session,
+  file: MemoryFile,
+  text: Text = "",
+  highlighted: List<Text> = [],
+}
+
+pub fn Screen.new(
+  seed: u64 = 1,
+  size: (Int, Int) = (80, 24),
+  file: MemoryFile = MemoryFile {},
+) -> Screen {
+  app = with SaveFile = copy file { App.new(seed) }
+  var opened = Screen { app, session: ui.Session.new(size), file }
+  opened.render()
+  opened
+}
+
+// Starts with `--seed 3`, and waits for the player's turn after each group of keys.
+pub fn screen_after(groups: [Str], file: MemoryFile = MemoryFile {}) -> Screen {
+  var seen = Screen.new(3, file: file)
+  for keys in groups { seen.take_turn(keys) }
+  seen
+}
+
+// The menu of the next run, which has another seed.
+pub fn Screen.reopened(self) -> Screen { Screen.new(4, file: @file) }
+
+pub fn Screen.render(edit self) {
+  frame = @session.render((edit provider) => with ui.View = edit provider {
+    with SaveFile = edit @file { view.show(edit @app) }
+  })
+
+  @text = frame.text()
+  @highlighted.clear()
+  for row in frame.runs() {
+    for run in row {
+      if run.style.reverse { @highlighted.push(run.text.trim()) }
+    }
+  }
+}
+
+pub fn Screen.pass(edit self, time: Duration) {
+  @session.advance(time)
+  @render()
+}
+
+// If the computer's turn has just ended, this waits for the screen to show that.
+fn Screen.catch_up(edit self) {
+  if @app.hold.shown() is none { return }
+  for _ in 0..3 { @pass(hold.beat) }
+}
+
+pub fn Screen.type_keys(edit self, typed: Str) {
+  @session.send_keys(typed, uses_alt: false)
+  @render()
+  @catch_up()
+}
+
+// Types the keys, and then lets the computer move.
+pub fn Screen.press(edit self, keys: Str) {
+  @type_keys(keys)
+  @session.advance(computer_pause)
+  @render()
+  @catch_up()
+}
+
+// Lets the computer move if it's going to, and the pieces arrive.
+pub fn Screen.settle(edit self) {
+  for _ in 0..glide.frames { @press("") }
+}
+
+pub fn Screen.take_turn(edit self, keys: Str) {
+  @press(keys)
+  @settle()
+}
+
+pub fn Screen.press_until(edit self, keys: Str, text: Str) {
+  for _ in 0..40 { @press(keys) }
+  expect @text.contains(text)
+}
+
+// Types the moves that a player of this level would choose, and returns how the fish ended.
+pub fn Screen.finish_game(edit self, skill: Level) -> Shoal {
+  var rng = random.new(1)
+  @settle()
+  while not @contest().game.is_over() {
+    game = @contest().game
+    move = computer.choose(game, skill, edit rng)
+    @session.send_keys(keys_for(game, move))
+    @render()
+    expect @contest().game == game.after(move)
+    @settle()
+    @expect_to_show(@contest().game)
+  }
+
+  @contest().game.shoal
+}
+
+fn tally(fish: Shoal) -> Text {
+  "{fish.escaped()} got through, {fish.caught()} caught, {fish.swimming()} still swimming"
+}
+
+// Plays both games, and returns how many more fish the player got through than the computer.
+pub fn Screen.finish_match(edit self, skill: Level) -> Int {
+  @settle()
+  start = @contest()
+  first = @finish_game(skill)
+  @press("s")
+  leader = if start.human_side is :shoal { "You" } else { "The computer" }
+  expect @text.contains("{leader} got {first.escaped()} through")
+  expect @contest().game.hunter == start.game.hunter
+
+  // The first game's picks and news are gone.
+  expect @highlighted.is_empty() and not @text.contains("The spinosaurus ")
+  second = @finish_game(skill)
+
+  (mine, theirs) = if start.human_side is :shoal { (first, second) } else { (second, first) }
+  expect @text.contains("Your shoal:        {tally(mine)}")
+  expect @text.contains("Computer's shoal:  {tally(theirs)}")
+  mine.escaped() - theirs.escaped()
+}
+
+pub fn Screen.contest(self) -> Contest { @app.play?.contest() else panic("it's on the menu") }
+
+pub fn Screen.history(self) -> History { @app.play?.history else panic("it's on the menu") }
+
+// The words between the river and the prompt or the scores, unwrapped.
+pub fn Screen.news(self) -> Text {
+  rows = @text.lines()[18..21].filter(row => not row.starts_with("╭") and not row.starts_with("│"))
+  rows.join(" ").trim()
+}
+
+// The river, with everything blanked but the fish and the hunter.
+pub fn Screen.pieces(self) -> Text {
+  var picture = ""
+  for char in @text.lines()[3..17].join("\n").chars {
+    picture.push_char(if char is 'A'..='L' | '▀' | '▄' | '█' | '\n' { char } else { ' ' })
+  }
+
+  picture.lines().map(line => line.trim_end()).join("\n")
+}
+
+pub fn Screen.marks(self) -> Set<Square> { marked_squares(@text.lines()[2..18]) }
+
+pub fn Screen.expect_to_say(self, phrases: [Str]) { wording.expect_to_say(@text, phrases) }
+
+// The tallies are right, each fish is drawn on its own square, and no other fish is drawn.
+pub fn Screen.expect_to_show(self, game: Game) {
+  fish = game.shoal
+  expect @text.contains(
+    "Swimming {fish.swimming()}   Escaped {fish.escaped()}   Caught {fish.caught()}"
+  )
+  expect @text.lines()[0].contains(" {game.turns_left} turn")
+  expect @text.count("┼┼") == fish.swimming()
+  for each_fish in fish.fish {
+    :swimming(at) = each_fish else continue
+    expect @text.lines()[3 + 2 * at.lane].char_list()[7 * at.column + 2] == letter_at(game, at)
+  }
+}
+
+pub fn Screen.expect_level(self, level: Level) {
+  expect @text.lines()[0].contains("  Level {level.name}  ")
+}
+
+pub fn Screen.expect_same_as(self, other: Screen) {
+  expect @text == other.text and @highlighted == other.highlighted
+  expect @app.play?.contest() == other.app.play?.contest()
+    and @session.has_quit() == other.session.has_quit()
+}
+
+pub fn Screen.expect_saved(self) {
+  if @app.play is some(play) { expect @file.contents == record.encode(play.history) }
+}
