@@ -78,7 +78,7 @@ test "a seed that isn't a whole number is refused" {
 
 // What the terminal shows once these bursts of keys have arrived, a tenth of a second apart, and
 // everything has come to rest. `start` is the key that starts the match.
-fn screen_after(start: Str, bursts: [Str]) -> Text {
+fn drawn_after_bursts(start: Str, bursts: [Str]) -> Text {
   Env.arguments = ["--seed", "1"]
   Stdout.out.clear()
   Stdin.after(1s, start)
@@ -95,7 +95,7 @@ fn screen_after(start: Str, bursts: [Str]) -> Text {
 
 test "Esc and a letter that arrive together drop one fish and pick another" {
   run_as_written()
-  expect screen_after("f", ["a", "\x1bd", right]).contains("Fish D swims upstream.")
+  expect drawn_after_bursts("f", ["a", "\x1bd", right]).contains("Fish D swims upstream.")
 }
 
 test "keys do the same whether they arrive together or one at a time" {
@@ -105,14 +105,14 @@ test "keys do the same whether they arrive together or one at a time" {
 
   // The first of these keys has picked a fish or previewed a stroke by the time the two arrive.
   (one, other) = (each(keys), each(keys))
-  expect screen_after(start, [keys[0], "{one}{other}"])
-    == screen_after(start, [keys[0], one, other])
+  expect drawn_after_bursts(start, [keys[0], "{one}{other}"])
+    == drawn_after_bursts(start, [keys[0], one, other])
 }
 
 // After Esc, some capitals also begin a terminal's own sequences.
 test "a capital that arrives with Esc does what its small letter does" {
   run_as_written()
   letter = "{each("abcdefghijklmnopqrstuvwxyz".char_list())}"
-  expect screen_after("f", ["a", "\x1b{letter.upper_ascii()}", "c", right])
-    == screen_after("f", ["a", "\x1b{letter}", "c", right])
+  expect drawn_after_bursts("f", ["a", "\x1b{letter.upper_ascii()}", "c", right])
+    == drawn_after_bursts("f", ["a", "\x1b{letter}", "c", right])
 }

@@ -13,7 +13,7 @@ fn render(edit session: ui.Session, edit play: Play) -> Text {
 
 // Gives the computer time to move before each group of keys, and the pieces time to arrive after
 // it.
-fn screen_after(side: Side, groups: [Str]) -> Text {
+fn drawn_in_play(side: Side, groups: [Str]) -> Text {
   var play = Play.new(side, :easy, 1), session = ui.Session.new((80, 24))
   var screen = render(edit session, edit play)
   for keys in groups {
@@ -30,36 +30,36 @@ fn screen_after(side: Side, groups: [Str]) -> Text {
 }
 
 test "letters of either case pick a line, and an arrow moves it" {
-  screen = screen_after(:shoal, [each("ac", "CA"), right])
+  screen = drawn_in_play(:shoal, [each("ac", "CA"), right])
   expect screen.contains("The line ABC swims upstream.") and screen.contains("computer is moving")
   expect screen.contains("><G>┼┼        ><A>┼┼")
 }
 
 test "the computer answers, and the turn is counted" {
-  screen = screen_after(:shoal, [" ", ""])
+  screen = drawn_in_play(:shoal, [" ", ""])
   expect screen.contains("The shoal waits.") and screen.contains("39 turns until night")
 }
 
 test "a held arrow makes only one move in a turn" {
-  expect screen_after(:shoal, ["a{right}{right}{right}"]) == screen_after(:shoal, ["a{right}"])
+  expect drawn_in_play(:shoal, ["a{right}{right}{right}"]) == drawn_in_play(:shoal, ["a{right}"])
 }
 
 test "a ride outside the wake is refused" {
-  expect screen_after(:shoal, ["ar"]).contains("has to be in the wake")
+  expect drawn_in_play(:shoal, ["ar"]).contains("has to be in the wake")
 }
 
 test "the hunter sees a stroke before making it" {
-  expect screen_after(:hunter, ["l"]).contains("Preview: The spinosaurus lunges.")
-  expect screen_after(:hunter, [each("l", "lt")]).contains("40 turns")
-  expect screen_after(:hunter, [each("ll", "l\r")]).contains("39 turns")
+  expect drawn_in_play(:hunter, ["l"]).contains("Preview: The spinosaurus lunges.")
+  expect drawn_in_play(:hunter, [each("l", "lt")]).contains("40 turns")
+  expect drawn_in_play(:hunter, [each("ll", "l\r")]).contains("39 turns")
 }
 
 test "a second turn is refused" {
-  expect screen_after(:hunter, ["{up}\r", right]).contains("You turn slowly")
+  expect drawn_in_play(:hunter, ["{up}\r", right]).contains("You turn slowly")
 }
 
 test "every frame of a game can be drawn, as fish glide out of the river" {
-  screen = screen_after(:hunter, List.filled(41, "tt"[..]))
+  screen = drawn_in_play(:hunter, List.filled(41, "tt"[..]))
   expect screen.contains("Escaped") and not screen.contains("Escaped 0")
 }
 
@@ -102,12 +102,12 @@ test "r rides exactly when the screen offers a ride" {
 }
 
 test "Esc drops the picked fish" {
-  expect screen_after(:shoal, ["ac", "\x1b", right]).contains("Pick a fish first")
+  expect drawn_in_play(:shoal, ["ac", "\x1b", right]).contains("Pick a fish first")
 }
 
 test "only the shoal is shown where the jaw threatens" {
-  expect screen_after(:shoal, [""]).contains(" !   ! ")
-  expect not screen_after(:hunter, [""]).contains(" !   ! ")
+  expect drawn_in_play(:shoal, [""]).contains(" !   ! ")
+  expect not drawn_in_play(:hunter, [""]).contains(" !   ! ")
 }
 
 test "a preview keeps the arrows from before the stroke, which are what moves the fish" {

@@ -12,39 +12,39 @@ import ./report
 import ./river { Direction, Square }
 import ./testing/keystrokes { arrow, down, keys_for, left, letter_at, right, up }
 import ./testing/wording { question }
-import ./testing/screen { Screen, screen_after }
+import ./testing/screen { Screen }
 
 test "a player who does nothing on either side loses the match" {
   var seen = Screen.new()
-  seen.press("1f")
+  seen.press("1f", until: :replied)
   expect seen.app.play?.level() == :easy and seen.text.contains("Game 1 of 2: you are the shoal")
   seen.press_until(" ", "Your shoal:        0 got through")
-  seen.press("s")
+  seen.press("s", until: :replied)
   expect seen.text.contains("Game 2 of 2: you are the spinosaurus")
   expect seen.text.contains("You got 0 through")
   seen.press_until("tt", "The computer wins the match.")
-  seen.press("n")
+  seen.press("n", until: :replied)
   expect seen.text.contains("Start as the fish")
 }
 
 test "the rules fit on the screen, and the game is still there after them" {
   var seen = Screen.new()
-  seen.press("fac")
+  seen.press("fac", until: :replied)
   before = seen.text
-  seen.press("?")
+  seen.press("?", until: :replied)
   expect seen.text.contains("whole line along.") and seen.text.contains("Esc back")
-  seen.press(" ")
-  seen.press("\x1b")
+  seen.press(" ", until: :replied)
+  seen.press("\x1b", until: :replied)
   expect seen.text == before
 }
 
 test "quitting in the middle of a match asks first, but only if it isn't saved" {
-  expect screen_after(["s", "q"]).session.has_quit()
+  expect Screen.after(["s", "q"]).session.has_quit()
 
   var seen = Screen.new(file: unwritable)
-  seen.press("sqny")
+  seen.press("sqny", until: :replied)
   expect not seen.session.has_quit()
-  seen.press("qy")
+  seen.press("qy", until: :replied)
   expect seen.session.has_quit()
 }
 
@@ -54,18 +54,17 @@ test "a small window says what it needs" {
 
 test "a screen of any size can be drawn" (columns: u8, rows: u8) {
   var seen = Screen.new()
-  seen.press("f")
-  seen.session.resize((Int(columns), Int(rows)))
-  seen.render()
+  seen.press("f", until: :replied)
+  seen.resize(columns, rows)
 }
 
 test "no keys cause a panic, or a tally other than twelve" (seed: u64, choices: List<u8>) {
   var seen = Screen.new(seed, file: unwritable)
-  seen.press(if seed % 2 == 0 { "s" } else { "f" })
+  seen.press(if seed % 2 == 0 { "s" } else { "f" }, until: :replied)
   for choice in choices.first_items(60) {
     events = seen.session.active_events()
     seen.session.send_event(events[choice % events.size])
-    seen.press("")
+    seen.wait_until(:replied)
     if seen.text.lines().first_where(line => line.starts_with("Swimming")) is some(tally) {
       expect tally.words().filter_map(word => word.to_int())[..3].sum() == 12
     }
@@ -76,7 +75,7 @@ test "a match is played at the level that was chosen on the menu" {
   (keys, level) =
     each(("", Level.normal), ("1", Level.easy), ("32", Level.normal), ("3", Level.hard))
   var seen = Screen.new()
-  seen.press(keys + each("s", "f"))
+  seen.press(keys + each("s", "f"), until: :replied)
   expect seen.app.play?.level() == level
 }
 
@@ -91,94 +90,89 @@ test "in a whole match from the keyboard, the screen shows the real position and
   )
 
   var seen = Screen.new(file: unwritable)
-  seen.press(menu_keys)
+  seen.press(menu_keys, until: :replied)
   expect seen.finish_match(skill).sign() == lead
   expect seen.text.contains(headline)
 
   // There's nothing left to give up.
-  seen.press("q")
+  seen.press("q", until: :replied)
   expect seen.session.has_quit()
 }
 
 test "q on the menu quits at once, but between unsaved games it asks" {
   var seen = Screen.new()
-  seen.press("q")
+  seen.press("q", until: :replied)
   expect seen.session.has_quit()
 
   seen = Screen.new(file: unwritable)
-  seen.press("1f")
+  seen.press("1f", until: :replied)
   seen.press_until(" ", "Press s to swap sides.")
-  seen.press("q")
+  seen.press("q", until: :replied)
   expect seen.text.contains("Give up this match?") and not seen.session.has_quit()
 }
 
 test "keys don't reach the game from behind the question or the rules" {
   var seen = Screen.new(file: unwritable)
-  seen.press(each("s", "f"))
-  seen.settle()
+  seen.press(each("s", "f"), until: :at_rest)
   before = seen.text
-  seen.press(each("q", "?"))
-  seen.press("tta{right} ")
-  seen.press("\x1b")
+  seen.press(each("q", "?"), until: :replied)
+  seen.press("tta{right} ", until: :replied)
+  seen.press("\x1b", until: :replied)
   expect seen.text == before
 }
 
 test "the keys of play can't skip a game's result" {
   var seen = Screen.new()
-  seen.press("1f")
+  seen.press("1f", until: :replied)
   seen.press_until(" ", "Press s to swap sides.")
   ended = seen.contest()
-  seen.press("abcdefghijklrtn \r{arrow(each(Direction.all))}")
+  seen.press("abcdefghijklrtn \r{arrow(each(Direction.all))}", until: :replied)
   expect seen.contest() == ended
 }
 
 test "a preview draws the position after the stroke, and Esc drops it" {
   var seen = Screen.new()
-  seen.press("1s")
-  seen.settle()
+  seen.press("1s", until: :at_rest)
   before = seen.pieces()
-  seen.press("l")
-  seen.settle()
+  seen.press("l", until: :at_rest)
   previewed = seen.pieces()
-  seen.press("\x1b")
+  seen.press("\x1b", until: :replied)
   expect seen.pieces() == before and previewed != before
 
-  seen.press("l")
-  seen.settle()
-  seen.session.send_keys("l")
-  seen.render()
+  seen.press("l", until: :at_rest)
+  seen.press("l", until: :handled)
   expect seen.contest().game.turns_left == 39 and seen.pieces() == previewed
 }
 
 test "the chosen level is highlighted, and so are the picked fish" {
   var seen = Screen.new()
   expect seen.highlighted == ["2 normal"]
-  seen.press("3")
+  seen.press("3", until: :replied)
   expect seen.highlighted == ["3 hard"]
-  seen.press("fac")
+  seen.press("fac", until: :replied)
   expect seen.highlighted == ["><A>┼┼", "><B>┼┼", "><C>┼┼"]
 }
 
-test "with Caps Lock on, Q quits from the menu" { expect screen_after(["Q"]).session.has_quit() }
+test "with Caps Lock on, Q quits from the menu" { expect Screen.after(["Q"]).session.has_quit() }
 
 test "a stroke that's previewed in one case is made by the same letter in either" {
-  var seen = screen_after(["S", each("L", "l")])
+  var seen = Screen.after(["S", each("L", "l")])
   expect seen.text.contains("Preview: The spinosaurus lunges.")
-  seen.take_turn(each("l", "L"))
+  seen.press(each("l", "L"), until: :at_rest)
   expect seen.text.contains("The spinosaurus lunges.") and not seen.text.contains("Preview")
   expect seen.text.contains("39 turns until night")
 }
 
 test "with Caps Lock on, R tries to ride, and Q, N and Y ask and answer" {
-  var seen = screen_after(["F", "A", "R"], unwritable)
+  var seen = Screen.after(["F", "A", "R"], unwritable)
   expect seen.text.contains("To ride, one of those fish has to be in the wake behind the tail.")
   expect seen.text.contains("40 turns until night")
   playing = seen.text
-  seen.press("Q")
+  seen.press("Q", until: :replied)
   expect seen.text.contains("Give up this match?")
-  seen.press("N")
+  seen.press("N", until: :replied)
   expect seen.text == playing and not seen.session.has_quit()
-  seen.press("QY")
+  seen.press("QY", until: :replied)
   expect seen.session.has_quit()
 }
 
@@ -193,8 +187,8 @@ test "a whole match with Caps Lock on looks the same as one without" {
     ("n", "Start as the fish"),
   ] {
     for _ in 0..40 {
-      small.take_turn(keys)
-      capital.take_turn(keys.upper_ascii())
+      small.press(keys, until: :at_rest)
+      capital.press(keys.upper_ascii(), until: :at_rest)
       expect capital.text == small.text
       if small.text.contains(goal) { break }
     }
@@ -217,7 +211,7 @@ test "with Caps Lock on, the help lines still show small letters" {
     ("FQ", "│ y quit  n keep playing    "),
   )
 
-  expect screen_after([typed], unwritable).text.contains(help)
+  expect Screen.after([typed], unwritable).text.contains(help)
 }
 
 const alphabet = "abcdefghijklmnopqrstuvwxyz"
@@ -240,25 +234,22 @@ fn screen_at(place: Place) -> Screen {
   var seen = Screen.new(3)
   match place {
     :menu => {}
-    :saved_match => seen = screen_after(["f"]).reopened()
-    :replacing => seen = screen_after(["f"], MemoryFile { contents: "hello" })
-    :rules => seen.press("f?")
-    :shoal => seen.take_turn("f")
-    :fish_picked => seen.take_turn("fa")
-    :hunter => seen.take_turn("s")
-    :preview => seen = screen_after(["s", "l"])
-    :computer_moving => {
-      seen.session.send_keys("f ")
-      seen.render()
-    }
-    :looking_back => seen = screen_after(["f", " ", "v"])
+    :saved_match => seen = Screen.after(["f"]).reopened()
+    :replacing => seen = Screen.after(["f"], MemoryFile { contents: "hello" })
+    :rules => seen.press("f?", until: :replied)
+    :shoal => seen.press("f", until: :at_rest)
+    :fish_picked => seen.press("fa", until: :at_rest)
+    :hunter => seen.press("s", until: :at_rest)
+    :preview => seen = Screen.after(["s", "l"])
+    :computer_moving => { seen.press("f ", until: :handled) }
+    :looking_back => seen = Screen.after(["f", " ", "v"])
     :first_game_over => {
-      seen.press("1f")
+      seen.press("1f", until: :replied)
       seen.press_until(" ", "Press s to swap sides.")
     }
     :match_over => {
       seen = screen_at(:first_game_over)
-      seen.press("s")
+      seen.press("s", until: :replied)
       seen.press_until("tt", "Press n for a new one")
     }
   }
@@ -273,13 +264,13 @@ test "on every screen, each capital does what its small letter does" {
   // In the middle of an unsaved match, q puts the question on top.
   if start.app.is_mid_match() and each(false, true) {
     start.app.is_unsaved = true
-    start.press("q")
+    start.press("q", until: :replied)
   }
 
   for letter in alphabet.chars {
     var small = copy start, capital = copy start
-    small.press("{letter}")
-    capital.press("{letter}".upper_ascii())
+    small.press("{letter}", until: :replied)
+    capital.press("{letter}".upper_ascii(), until: :replied)
     capital.expect_same_as(small)
   }
 }
@@ -295,23 +286,22 @@ test "typing any of the letters as capitals never changes what happens" (
     event = events[choice % events.size]
     small.session.send_event(event)
     if event is :key(:char(letter), :plain) {
-      mixed.session.send_keys(
-        if is_capital { "{letter}".upper_ascii() } else { "{letter}".lower_ascii() }
-      )
+      typed = if is_capital { letter.upper_ascii() } else { letter.lower_ascii() }
+      mixed.press("{typed}", until: :handled)
     } else {
       mixed.session.send_event(event)
     }
 
-    small.press("")
-    mixed.press("")
+    small.wait_until(:replied)
+    mixed.wait_until(:replied)
     mixed.expect_same_as(small)
   }
 }
 
 test "a preview tells of a catch, and then so does the news" {
-  var seen = screen_after(["s", "ll", "ll", left])
+  var seen = Screen.after(["s", "ll", "ll", left])
   expect seen.news() == "Preview: The spinosaurus paddles. B is caught!"
-  seen.take_turn("\r")
+  seen.press("\r", until: :at_rest)
   expect seen.news().starts_with("The spinosaurus paddles. B is caught!")
   expect seen.text.contains("Caught 1")
 }
@@ -362,7 +352,7 @@ fn sentence(names: [Text], one: Str, many: Str) -> Text {
 // Types all of the stroke's keys but the one that makes it, and returns that one.
 fn Screen.preview(edit self, stroke: Stroke) -> Text {
   typed = keys_for(@contest().game, :stroke(stroke))
-  @press(typed[..typed.size - 1])
+  @press(typed[..typed.size - 1], until: :replied)
   typed.last_bytes(1)
 }
 
@@ -380,17 +370,16 @@ fn Screen.check_previews(edit self, chosen: Stroke) -> List<Text> {
     said.push(words)
 
     var made = copy self
-    made.session.send_keys(last_key)
-    made.render()
+    made.press(last_key, until: :handled)
     expect made.news().ends_with(words) and not made.news().contains("Preview")
   }
 
   // The words last after the pieces have arrived, and after the computer's reply.
-  @press("\x1b")
+  @press("\x1b", until: :replied)
   last_key = @preview(next)
-  @settle()
+  @wait_until(:at_rest)
   expect @news() == "Preview: {stroke_in_words(game, next)}"
-  @press(last_key)
+  @press(last_key, until: :replied)
 
   // A reply that ends the game has the news to itself, since the scores need the room.
   has_reply_ended_it = @contest().game.is_over() and @contest().game.to_move is :hunter
@@ -416,14 +405,14 @@ test "all through a game, a preview says what the stroke does, and the news agre
 ) {
   set_time_limit(120s)
   var seen = Screen.new(seed)
-  seen.press("1s")
+  seen.press("1s", until: :replied)
   _ = seen.hunt_checking_previews(opening)
 }
 
 test "in the second game too, previews tell in full of catches, pushes, pulls and jams" {
   set_time_limit(120s)
   var seen = screen_at(:first_game_over)
-  seen.press("s")
+  seen.press("s", until: :replied)
 
   // This opening turns the wake toward the shoal.
   said = seen.hunt_checking_previews([:lunge, :turn_left, :thrash, :turn_left])
@@ -452,11 +441,11 @@ test "a stroke through a crowd of waiting fish is put in the right words" {
 }
 
 test "the same four squares stay marked as a line is picked" {
-  var seen = screen_after(["f"])
+  var seen = Screen.after(["f"])
   marked = seen.marks()
   expect marked.size == 4
   for key in ["a", "c"] {
-    seen.press(key)
+    seen.press(key, until: :replied)
     expect seen.marks() == marked
   }
 }
@@ -466,14 +455,14 @@ test "the same four squares stay marked as a line is picked" {
 // starts to quit, so the match has to be unsaved.
 fn Screen.swim_checking_marks(edit self, seed: u64) {
   var rng = random.new(seed)
-  @settle()
+  @wait_until(:at_rest)
   while not @contest().game.is_over() {
     game = @contest().game
     expect @marks() == jaw_reach(game)
     var letters = "abcdefghijkl".char_list().map(letter => "{letter}")
     rng.shuffle(edit letters)
     for keys in letters + ["??", "qn", "\x1b", "r"] {
-      @press(keys)
+      @press(keys, until: :replied)
       expect @marks() == jaw_reach(game)
     }
 
@@ -481,89 +470,89 @@ fn Screen.swim_checking_marks(edit self, seed: u64) {
     move = computer.choose(game, :easy, edit rng)
     typed = keys_for(game, move)
     picks = if move is :wait { 0 } else { 2 }
-    @press(typed[..picks])
+    @press(typed[..picks], until: :replied)
     expect @marks() == jaw_reach(game)
-    @take_turn(typed[picks..])
+    @press(typed[picks..], until: :at_rest)
   }
 }
 
 test "all through a game, the marks show while the shoal chooses, whatever is picked" (seed: u64) {
   set_time_limit(120s)
   var seen = Screen.new(seed, file: unwritable)
-  seen.press("1f")
+  seen.press("1f", until: :replied)
   seen.swim_checking_marks(seed)
 }
 
 test "the marks show in the second game too, and at every level" {
   set_time_limit(120s)
   var seen = Screen.new(file: unwritable)
-  seen.press(each("1s", "2s", "3s"))
+  seen.press(each("1s", "2s", "3s"), until: :replied)
   seen.press_until("tt", "Press s to swap sides.")
-  seen.press("s")
+  seen.press("s", until: :replied)
   seen.swim_checking_marks(1)
 }
 
 test "u brings back a caught fish, the turns and the news, as far as the start" {
-  var seen = screen_after(["f", "ac{right}", right])
+  var seen = Screen.after(["f", "ac{right}", right])
   seen.expect_to_say(["B is caught!", "38 turns"])
-  seen.take_turn("u")
+  seen.press("u", until: :at_rest)
   seen.expect_to_say(["Swimming 12", "39 turns"])
   expect seen.highlighted.is_empty()
   expect seen.news() == "The line ABC swims upstream. The spinosaurus lunges."
-  seen.take_turn("ac{right}")
+  seen.press("ac{right}", until: :at_rest)
   expect seen.news().ends_with("The spinosaurus paddles. B is caught!")
-  seen.take_turn("uu")
-  seen.expect_same_as(screen_after(["f"]))
+  seen.press("uu", until: :at_rest)
+  seen.expect_same_as(Screen.after(["f"]))
   expect seen.news() == ""
-  seen.take_turn("u")
+  seen.press("u", until: :at_rest)
   seen.expect_to_say(["Nothing to take back."])
 }
 
 test "u while the computer pauses calls off its reply" {
   var seen = screen_at(:computer_moving)
-  seen.take_turn("u")
-  seen.expect_same_as(screen_after(["f"]))
+  seen.press("u", until: :at_rest)
+  seen.expect_same_as(Screen.after(["f"]))
 }
 
 test "u leaves the computer's first move, and brings back whether the hunter may turn" {
-  var seen = screen_after(["s", "u"])
+  var seen = Screen.after(["s", "u"])
   seen.expect_to_say(["Nothing to take back.", "The line DEF"])
-  expect seen.pieces() == screen_after(["s"]).pieces()
-  for keys in [down, down, "tt", "u", left] { seen.take_turn(keys) }
+  expect seen.pieces() == Screen.after(["s"]).pieces()
+  for keys in [down, down, "tt", "u", left] { seen.press(keys, until: :at_rest) }
   seen.expect_to_say(["39 turns", "You turn slowly: make another stroke before you turn again."])
-  seen.take_turn("u{down}")
+  seen.press("u{down}", until: :at_rest)
   expect seen.news() == "Preview: The spinosaurus turns left."
 }
 
 test "u drops a pick or a preview, unless there's nothing to take back" {
-  expect screen_after(["f", " ", "a", "u"]).highlighted.is_empty()
-  expect screen_after(["f", "a", "u"]).highlighted == ["><A>┼┼"]
-  screen_after(["s", "tt", "l", "u"]).expect_same_as(screen_after(["s"]))
-  expect screen_after(["s", "l", "u"]).news() == "Preview: The spinosaurus lunges."
+  expect Screen.after(["f", " ", "a", "u"]).highlighted.is_empty()
+  expect Screen.after(["f", "a", "u"]).highlighted == ["><A>┼┼"]
+  Screen.after(["s", "tt", "l", "u"]).expect_same_as(Screen.after(["s"]))
+  expect Screen.after(["s", "l", "u"]).news() == "Preview: The spinosaurus lunges."
 }
 
 test "u reopens a game or the match, but never crosses the swap, and the scores count it" {
-  var seen = screen_after(["f"])
+  var seen = Screen.after(["f"])
   seen.press_until(" ", "Press s to swap sides.")
   expect seen.text.contains("u take back   v look back") and not seen.text.contains("taken back")
-  seen.take_turn("u")
+  seen.press("u", until: :at_rest)
   expect seen.text.contains(" 1 turn until night") and not seen.text.contains("Your shoal")
-  seen.take_turn(" ")
+  seen.press(" ", until: :at_rest)
   seen.expect_to_say(["0 got through, 2 caught, 10 still swimming", "1 move taken back"])
-  seen.take_turn("s")
-  seen.take_turn("u")
+  seen.press("s", until: :at_rest)
+  seen.press("u", until: :at_rest)
   seen.expect_to_say(["Nothing to take back.", "Game 2 of 2"])
   seen.press_until("tt", "The computer wins the match.")
   seen.expect_to_say(["Computer's shoal:  7 got through", "1 move taken back"])
 
-  seen.take_turn("u")
+  seen.press("u", until: :at_rest)
   seen.expect_to_say(["Choose a stroke"])
-  seen.take_turn("tt")
+  seen.press("tt", until: :at_rest)
   seen.expect_to_say(["Computer's shoal:  7 got through", "2 moves taken back"])
 }
 
 test "the scores keep their count when long news pushes them to the last row" {
-  var seen = screen_after(["f", " ", "u"])
+  var seen = Screen.after(["f", " ", "u"])
   history = seen.history()
   frame = seen.session.render((edit provider) => with ui.View = edit provider {
     ui.spacer()
@@ -574,9 +563,9 @@ test "the scores keep their count when long news pushes them to the last row" {
 }
 
 test "v steps and jumps through both games, and then returns to the preview" {
-  var seen = screen_after(["f"])
+  var seen = Screen.after(["f"])
   seen.press_until(" ", "Press s to swap sides.")
-  for keys in ["s", "l"] { seen.take_turn(keys) }
+  for keys in ["s", "l"] { seen.press(keys, until: :at_rest) }
   before = copy seen
   for (keys, place) in [
     ("v", "game 2, move 1 of 1"),
@@ -586,18 +575,18 @@ test "v steps and jumps through both games, and then returns to the preview" {
     (down, "game 1, move 80 of 80"),
     (up, "game 1, move 8 of 80"),
   ] {
-    seen.press(keys)
+    seen.press(keys, until: :replied)
     expect seen.text.starts_with("Looking back: {place}")
   }
 
   expect seen.news() == "The spinosaurus paddles. H is caught! C is pushed aside."
   seen.expect_to_say(["Caught 2", "36 turns"])
   for keys in [up, up, "u", "t"] {
-    seen.press(keys)
+    seen.press(keys, until: :replied)
     seen.expect_to_say(["game 1, move 6 of 80", "B is caught!"])
   }
 
-  seen.press(each("\x1b", "v"))
+  seen.press(each("\x1b", "v"), until: :replied)
   expect seen.news() == "Preview: The spinosaurus lunges."
   seen.expect_same_as(before)
   expect seen.file == before.file
@@ -605,52 +594,52 @@ test "v steps and jumps through both games, and then returns to the preview" {
 
 test "nobody moves during a look back, and a line's first end stays picked" {
   var seen = screen_at(:computer_moving)
-  seen.take_turn("av")
+  seen.press("av", until: :at_rest)
   looking = copy seen
-  seen.take_turn("bcdefghijklnrstu \r123")
+  seen.press("bcdefghijklnrstu \r123", until: :at_rest)
   seen.expect_same_as(looking)
   expect seen.file == looking.file
-  seen.press("?")
+  seen.press("?", until: :replied)
   seen.expect_to_say(["HOW TO PLAY"])
-  seen.press("\x1b")
+  seen.press("\x1b", until: :replied)
   seen.expect_to_say(["game 1, move 1 of 1"])
-  seen.take_turn("vc")
+  seen.press("vc", until: :at_rest)
   expect seen.text.contains("39 turns") and seen.highlighted.size == 3
 }
 
 test "moves that were taken back can't be looked at" {
-  screen_after(["f", " ", "u", "v{left}{up}"]).expect_to_say(["game 1, move 0 of 0"])
+  Screen.after(["f", " ", "u", "v{left}{up}"]).expect_to_say(["game 1, move 0 of 0"])
 }
 
 test "a look back shows every position of a match, and jumps to every catch and escape" {
   set_time_limit(120s)
   var seen = Screen.new()
-  seen.press(each("1s", "1f"))
+  seen.press(each("1s", "1f"), until: :replied)
   _ = seen.finish_match(:normal)
   positions = seen.history().positions
-  seen.press("v" + left.repeat(positions.size))
+  seen.press("v" + left.repeat(positions.size), until: :replied)
   var eventful = List<Text>()
   for position in positions {
     seen.expect_to_show(position.contest.game)
     expect seen.news() == (position.words else "")
     if seen.news().contains("!") { eventful.push(seen.text) }
-    seen.press(right)
+    seen.press(right, until: :replied)
   }
 
   for word in ["caught!", "through!", "game 1", "game 2"] {
     expect eventful.any(text => text.contains(word))
   }
 
-  seen.press(left.repeat(positions.size))
+  seen.press(left.repeat(positions.size), until: :replied)
   for text in eventful {
-    seen.press(down)
+    seen.press(down, until: :replied)
     expect seen.text == text
   }
 
-  seen.press(down)
+  seen.press(down, until: :replied)
   for text in reverse eventful {
     expect seen.text == text
-    seen.press(up)
+    seen.press(up, until: :replied)
   }
 }
 
@@ -659,14 +648,14 @@ test "the file holds the match after every key and reply, and a look back change
   choices: List<u8>,
 ) {
   var seen = Screen.new(seed)
-  seen.press(if seed % 2 == 0 { "1s" } else { "1f" })
+  seen.press(if seed % 2 == 0 { "1s" } else { "1f" }, until: :replied)
   for choice in choices.first_items(60) {
     (was_looking, file) = (seen.app.looking_at is not none, seen.file)
     events = seen.session.active_events().filter(event => event is not :key(:char('q' | 'Q'), _))
     seen.session.send_event(events[choice % events.size])
-    seen.render()
+    seen.wait_until(:handled)
     seen.expect_saved()
-    seen.press("")
+    seen.wait_until(:replied)
     seen.expect_saved()
     if was_looking { expect seen.file == file }
   }
@@ -674,8 +663,7 @@ test "the file holds the match after every key and reply, and a look back change
 
 test "the swap is saved before anyone moves, and so is reopening a game" {
   var seen = screen_at(:first_game_over)
-  seen.session.send_keys(each("s", "u"))
-  seen.render()
+  seen.press(each("s", "u"), until: :handled)
   expect not seen.contest().game.is_over()
   seen.expect_saved()
 }
@@ -683,15 +671,14 @@ test "the swap is saved before anyone moves, and so is reopening a game" {
 test "a take-back that arrives just as the computer replies is saved" {
   var seen = screen_at(:computer_moving)
   seen.session.advance(computer_pause)
-  seen.session.send_keys(each("u", "u "))
-  seen.render()
+  seen.press(each("u", "u "), until: :handled)
   seen.expect_saved()
 }
 
 test "a failed save shows on every screen" {
-  var seen = screen_after(["1f"], unwritable)
+  var seen = Screen.after(["1f"], unwritable)
   for keys in ["v", "?", "?v"] {
-    seen.press(keys)
+    seen.press(keys, until: :replied)
     seen.expect_to_say(["Not saved"])
   }
 
@@ -700,16 +687,16 @@ test "a failed save shows on every screen" {
 }
 
 test "c continues at the match's own level and seed, as if there had been no break" {
-  var straight = screen_after(["s", "ll", "ll"])
+  var straight = Screen.after(["s", "ll", "ll"])
   var seen = straight.reopened()
   seen.expect_to_say(["c   Continue game 1 as the spinosaurus", "Level normal, 38 turns left\n"])
-  seen.take_turn("3c")
+  seen.press("3c", until: :at_rest)
   seen.expect_same_as(straight)
   expect seen.file == straight.file
   for turn in 0..38 {
     keys = if turn == 0 { left + left } else { "tt" }
-    seen.take_turn(keys)
-    straight.take_turn(keys)
+    seen.press(keys, until: :at_rest)
+    straight.press(keys, until: :at_rest)
     seen.expect_same_as(straight)
     if turn == 0 {
       expect seen.news() == "The spinosaurus paddles. B is caught! The line DEF swims upstream."
@@ -718,45 +705,45 @@ test "c continues at the match's own level and seed, as if there had been no bre
 }
 
 test "after c, taking back and looking back reach as far as before" {
-  var seen = screen_after(["s", "ll", "ll"]).reopened()
-  seen.take_turn("c{left}{left}")
-  seen.press("v{left.repeat(7)}")
+  var seen = Screen.after(["s", "ll", "ll"]).reopened()
+  seen.press("c{left}{left}", until: :at_rest)
+  seen.press("v{left.repeat(7)}", until: :replied)
   seen.expect_to_say(["game 1, move 0 of 7"])
-  seen.take_turn("vuuu")
-  seen.expect_same_as(screen_after(["s"]))
+  seen.press("vuuu", until: :at_rest)
+  seen.expect_same_as(Screen.after(["s"]))
 }
 
 test "a match that was left during the computer's pause gets its reply" {
   var seen = screen_at(:computer_moving).reopened()
-  seen.take_turn("c")
-  seen.expect_same_as(screen_after(["f", " "]))
+  seen.press("c", until: :at_rest)
+  seen.expect_same_as(Screen.after(["f", " "]))
 }
 
 test "a finished match opens at its result, with its take-back count" {
   var ended = screen_at(:match_over)
-  ended.take_turn("utt")
+  ended.press("utt", until: :at_rest)
   var seen = copy ended
-  if each(true, false) { seen.press("n") } else { seen = ended.reopened() }
+  if each(true, false) { seen.press("n", until: :replied) } else { seen = ended.reopened() }
   seen.expect_to_say(["Continue game 2 as the spinosaurus", "Level easy", "the match is over"])
-  seen.press("c")
+  seen.press("c", until: :replied)
   seen.expect_same_as(ended)
   seen.expect_to_say(["1 move taken back"])
 }
 
 test "the menu offers no c without a match, and complains only if there's a file" {
-  whole = screen_after(["s", "ll", "ll"]).file.contents else panic("it wasn't saved")
+  whole = Screen.after(["s", "ll", "ll"]).file.contents else panic("it wasn't saved")
   files: List<Text?> = [none, "", "hello", whole[..whole.size / 2]]
   file = MemoryFile { contents: each(files) }
-  var seen = screen_after(["c"], file)
+  var seen = Screen.after(["c"], file)
   expect seen.app.play is none and not seen.text.contains("Continue") and seen.file == file
   expect seen.text.contains("The saved match can't be read.") == (file.contents is not none)
 }
 
 test "c continues what another copy has saved since the menu opened" {
   var seen = screen_at(:saved_match)
-  other = screen_after(["s", "ll"])
+  other = Screen.after(["s", "ll"])
   seen.file = other.file
-  seen.press("c")
+  seen.press("c", until: :replied)
   seen.expect_same_as(other)
 }
 
@@ -765,7 +752,7 @@ test "after any detours, a match is what its remaining moves give straight throu
   var seen = Screen.new(seed), rng = random.new(seed), taken_back = 0, moves_this_game = 0
   var remaining: List<Text> = [if seed % 2 == 0 { "1s" } else { "1f" }]
   swap_keys = ["s", "1s", "2s", "3s"][rng.below(4)]
-  seen.press(remaining[0])
+  seen.press(remaining[0], until: :replied)
   while seen.contest().outcome() is none {
     game = seen.contest().game
     keys: Text = if game.is_over() {
@@ -776,32 +763,31 @@ test "after any detours, a match is what its remaining moves give straight throu
 
     moves_this_game = if game.is_over() { 0 } else { moves_this_game + 1 }
     remaining.push(keys)
-    seen.session.send_keys(keys)
-    seen.render()
+    seen.press(keys, until: :handled)
 
     // A detour may come before the reply or after it.
     while rng.below(3) == 0 {
-      if rng.below(2) == 0 { seen.press("") }
+      if rng.below(2) == 0 { seen.wait_until(:replied) }
       match rng.below(3) {
         0 => {
-          seen.press("u")
+          seen.press("u", until: :replied)
           if moves_this_game == 0 { continue }
           _ = remaining.pop()
           (moves_this_game, taken_back) = (moves_this_game - 1, taken_back + 1)
         }
-        1 => seen.press("v{up}u{left} v")
+        1 => seen.press("v{up}u{left} v", until: :replied)
         else => {
           seen = seen.reopened()
-          seen.press("3c")
+          seen.press("3c", until: :replied)
         }
       }
     }
 
-    seen.press("")
+    seen.wait_until(:replied)
   }
 
   var straight = Screen.new(seed)
-  for keys in remaining { straight.press(keys) }
+  for keys in remaining { straight.press(keys, until: :replied) }
   expect seen.contest() == straight.contest()
   expect seen.file.contents
     == straight.file.contents?.replace(`"taken_back":0`, "\"taken_back\":{taken_back}")
@@ -814,21 +800,21 @@ test "a new match asks before it replaces an unfinished one, or a file that can'
     MemoryFile { contents: "hello" },
   ]
   (file, start) = (each(files), each("s", "f"))
-  var seen = screen_after([start], file)
+  var seen = Screen.after([start], file)
   seen.expect_to_say(["Replace the saved match?"])
-  seen.press("csf1\r ")
-  seen.press(each("n", "\x1b"))
-  seen.expect_same_as(screen_after([], file))
+  seen.press("csf1\r ", until: :replied)
+  seen.press(each("n", "\x1b"), until: :replied)
+  seen.expect_same_as(Screen.after([], file))
   expect seen.file == file
 
   // The question hasn't used up any of the seed.
-  seen.take_turn("{start}y")
-  expect seen.file.contents == screen_after([start]).file.contents
+  seen.press("{start}y", until: :at_rest)
+  expect seen.file.contents == Screen.after([start]).file.contents
 }
 
 test "a finished match is replaced without asking" {
   var seen = screen_at(:match_over)
-  seen.press("nf")
+  seen.press("nf", until: :replied)
   seen.expect_to_say(["Game 1 of 2"])
   seen.expect_saved()
 }
@@ -836,12 +822,12 @@ test "a finished match is replaced without asking" {
 test "a new match asks about one that another copy has saved since the menu opened" {
   var seen = Screen.new()
   seen.file = screen_at(:hunter).file
-  seen.press("f")
+  seen.press("f", until: :replied)
   seen.expect_to_say(["Replace the saved match?"])
 }
 
 test "the rules explain the marks, the keys that remember and the levels, with nothing cut off" {
-  seen = screen_after(["?"])
+  seen = Screen.after(["?"])
   seen.expect_to_say([
     "!       These marks",
     "u       Take back",
@@ -853,53 +839,52 @@ test "the rules explain the marks, the keys that remember and the levels, with n
 }
 
 test "a preview's prompt says that Esc drops it" {
-  prompt = screen_after(["s", "l"]).text.lines()[21]
+  prompt = Screen.after(["s", "l"]).text.lines()[21]
   expect prompt == "Press the same key again, or Enter, to make this stroke. Esc drops it."
 }
 
 test "the top row names the level, in play and in a look back" {
   (digit, level) = each(("1", Level.easy), ("", Level.normal), ("3", Level.hard))
-  var seen = screen_after([digit, "s"])
+  var seen = Screen.after([digit, "s"])
   seen.expect_level(level)
   seen.expect_to_say(["Game 1 of 2: you are the spinosaurus  ", "  40 turns until night"])
-  seen.press("v")
+  seen.press("v", until: :replied)
   seen.expect_level(level)
 }
 
 // The first game's scores, after waiting it out as the shoal at normal.
 fn first_scores(file: MemoryFile = MemoryFile {}) -> Screen {
-  var seen = screen_after(["f"], file)
+  var seen = Screen.after(["f"], file)
   seen.expect_level(:normal)
   seen.press_until(" ", "Next game: normal (1-3 to change)")
   seen
 }
 
 fn Screen.expect_reply(edit self, keys: Str, reply: Str) {
-  @take_turn(keys)
+  @press(keys, until: :at_rest)
   expect @news().ends_with(reply)
 }
 
 test "3 at the scores makes the second game hard, for this match alone" {
   var seen = first_scores()
-  seen.session.send_keys("3")
-  seen.render()
+  seen.press("3", until: :handled)
   seen.expect_to_say(["Next game: hard (1-3 to change)"])
   seen.expect_level(:normal)
-  seen.take_turn("s")
+  seen.press("s", until: :at_rest)
   seen.expect_level(:hard)
-  for keys in ["{down}{down}", "ll"] { seen.take_turn(keys) }
+  for keys in ["{down}{down}", "ll"] { seen.press(keys, until: :at_rest) }
   seen.expect_reply("{down}{down}", "Fish D swims north.")
   seen.expect_reply("tt", "The line ABC swims upstream.")
 
   seen.press_until("tt", "The computer wins the match.")
-  seen.settle()
+  seen.wait_until(:at_rest)
   ended = copy seen
-  seen.press("1")
+  seen.press("1", until: :replied)
   seen.expect_same_as(ended)
   expect not seen.text.contains("Next game")
-  seen.press("n")
+  seen.press("n", until: :replied)
   expect seen.highlighted == ["2 normal"]
-  seen.press("f")
+  seen.press("f", until: :replied)
   seen.expect_level(:normal)
   seen.press_until(" ", "Next game: normal")
 }
@@ -907,15 +892,15 @@ test "3 at the scores makes the second game hard, for this match alone" {
 test "choosing the first game's level again is the same as never choosing" {
   var seen = first_scores(), straight = first_scores()
   for (digit, name) in [("3", "hard"), ("1", "easy"), ("2", "normal")] {
-    seen.press(digit)
+    seen.press(digit, until: :replied)
     seen.expect_to_say(["Next game: {name} (1-3 to change)"])
     seen.expect_level(:normal)
   }
 
   opening: List<Text> = ["s", down + down, "ll", down + down]
   for turn in 0..=40 {
-    seen.take_turn(opening.get(turn) else "tt")
-    straight.take_turn(opening.get(turn) else "tt")
+    seen.press(opening.get(turn) else "tt", until: :at_rest)
+    straight.press(opening.get(turn) else "tt", until: :at_rest)
     seen.expect_same_as(straight)
     seen.expect_level(:normal)
     expect seen.file.contents == straight.file.contents
@@ -932,16 +917,16 @@ test "the computer hunts at the chosen level too" {
     ("", [lunges, paddles, paddles], 0),
   )
 
-  var seen = screen_after(["3", "s"])
+  var seen = Screen.after(["3", "s"])
   seen.press_until("tt", "Next game: hard (1-3 to change)")
   seen.expect_to_say(["Computer's shoal:  9 got through"])
-  seen.take_turn("{digit}sa")
+  seen.press("{digit}sa", until: :at_rest)
   for reply in replies { seen.expect_reply(right, reply) }
   seen.expect_to_say(["Caught {caught}"])
 }
 
 test "3 during the first game doesn't change how the computer plays" {
-  var seen = screen_after(["f", "3", "a", right, right])
+  var seen = Screen.after(["f", "3", "a", right, right])
   seen.expect_reply(right, "The spinosaurus backs up.")
   seen.expect_level(:normal)
 }
@@ -951,30 +936,30 @@ test "the digits do nothing elsewhere in a match" {
     Place.shoal, :fish_picked, :hunter, :preview, :computer_moving, :first_game_over, :match_over,
   )
   var seen = screen_at(place)
-  if place is :first_game_over { seen.press("s") }
+  if place is :first_game_over { seen.press("s", until: :replied) }
   var untouched = copy seen
-  seen.take_turn("123")
-  untouched.take_turn("")
+  seen.press("123", until: :at_rest)
+  untouched.wait_until(:at_rest)
   seen.expect_same_as(untouched)
   expect seen.file == untouched.file
 }
 
 test "no level is chosen behind the rules, a question or a look back, or by another digit" {
   var seen = first_scores(unwritable)
-  for keys in [each("?", "q", "v"), "1", "\x1b", "4", "0"] { seen.press(keys) }
+  for keys in [each("?", "q", "v"), "1", "\x1b", "4", "0"] { seen.press(keys, until: :replied) }
   seen.expect_to_say(["Next game: normal (1-3 to change)"])
 }
 
 test "the choice outlasts a look back, and quitting and continuing" {
   var straight = first_scores()
-  straight.take_turn("3")
+  straight.press("3", until: :at_rest)
   var seen = straight.reopened()
   seen.expect_to_say(["Continue game 1 as the shoal", "Level normal"])
-  seen.take_turn("1cv{left}v")
+  seen.press("1cv{left}v", until: :at_rest)
   seen.expect_to_say(["Next game: hard"])
   for keys in ["", "s", "tt"] {
-    seen.take_turn(keys)
-    straight.take_turn(keys)
+    seen.press(keys, until: :at_rest)
+    straight.press(keys, until: :at_rest)
     seen.expect_same_as(straight)
     expect seen.file == straight.file
   }
@@ -982,39 +967,39 @@ test "the choice outlasts a look back, and quitting and continuing" {
 
 test "reopening the first game drops the choice" {
   var seen = first_scores()
-  seen.take_turn("3u")
+  seen.press("3u", until: :at_rest)
   if each(false, true) {
     seen = seen.reopened()
-    seen.press("c")
+    seen.press("c", until: :replied)
   }
 
-  seen.take_turn(" ")
+  seen.press(" ", until: :at_rest)
   seen.expect_to_say(["Next game: normal"])
-  seen.press("s")
+  seen.press("s", until: :replied)
   seen.expect_level(:normal)
 }
 
 test "the second game keeps its level through take-backs and a restart" {
   var seen = first_scores()
-  for keys in ["3s", "tt", "uu", down + down, "ll"] { seen.take_turn(keys) }
+  for keys in ["3s", "tt", "uu", down + down, "ll"] { seen.press(keys, until: :at_rest) }
   seen = seen.reopened()
   seen.expect_to_say(["Continue game 2 as the spinosaurus", "Level hard, 38 turns left"])
   expect seen.highlighted == ["2 normal"]
-  seen.take_turn("1c")
+  seen.press("1c", until: :at_rest)
   seen.expect_level(:hard)
   seen.expect_reply(down + down, "Fish D swims north.")
 }
 
 test "a look back names the level of the game that it shows" {
   var seen = first_scores()
-  seen.take_turn("3s")
+  seen.press("3s", until: :at_rest)
   for (keys, level) in [
     ("v", Level.hard),
     (left, Level.hard),
     (left, Level.normal),
     (right, Level.hard),
   ] {
-    seen.press(keys)
+    seen.press(keys, until: :replied)
     seen.expect_level(level)
   }
 }
@@ -1024,7 +1009,7 @@ test "the choice fits below the longest news, with the largest take-back count" 
   longest = "The spinosaurus turns right. A is caught! B, C, D are pushed aside. "
     + "E, F, G, H are pulled along. I, J, K, L jam and stay put."
   (start, keys) = each(("f", " "), ("s", "tt"))
-  var seen = screen_after([start])
+  var seen = Screen.after([start])
   seen.press_until(keys, "Next game")
   contents = seen.file.contents else panic("it wasn't saved")
   history = record.decode(contents.replace(`"taken_back":0`, `"taken_back":4294967295`))
@@ -1118,7 +1103,7 @@ test "whatever happens to the file, a save replaces only what it may, and asks j
   set_time_limit(120s)
   var rng = random.new(seed)
   start = other_files[rng.below(4)]
-  var seen = screen_after([if start is none { "1f" } else { "c" }], MemoryFile { contents: start })
+  var seen = Screen.after([if start is none { "1f" } else { "c" }], MemoryFile { contents: start })
   var model = SavingModel { contents: seen.file.contents, own: seen.file.contents }
   var earlier_files = other_files
   for _ in 0..60 {
@@ -1131,7 +1116,7 @@ test "whatever happens to the file, a save replaces only what it may, and asks j
         seen.file.contents = model.contents
       }
       1 => seen.file.is_writable = rng.below(3) > 0
-      2 | 3 => seen.press("")
+      2 | 3 => seen.wait_until(:replied)
       else => {
         choices = if model.is_asking() {
           ["y", "y", "n", "\x1b", " ", "u", "q"]
@@ -1145,7 +1130,7 @@ test "whatever happens to the file, a save replaces only what it may, and asks j
           model.answer(is_told_to_save)
         }
 
-        seen.type_keys(keys)
+        seen.press(keys, until: :shown)
       }
     }
 
@@ -1161,9 +1146,14 @@ test "whatever happens to the file, a save replaces only what it may, and asks j
 }
 
 test "a match never asks about its own saves, or about a finished match" {
-  var seen = screen_after(["f", " "]).reopened()
+  var seen = Screen.after(["f", " "]).reopened()
   for keys in ["c", " ", "u"] + List.filled(39, " "[..]) + ["3", "s", "tt", "finished", "tt"] {
-    if keys == "finished" { seen.file.contents = finished_match } else { seen.press(keys) }
+    if keys == "finished" {
+      seen.file.contents = finished_match
+    } else {
+      seen.press(keys, until: :replied)
+    }
+
     expect not seen.text.contains(question) and not seen.text.contains("Not saved")
   }
 
@@ -1171,24 +1161,24 @@ test "a match never asks about its own saves, or about a finished match" {
 }
 
 test "the computer replies behind the question, and y saves the match as it then stands" {
-  var seen = screen_after(["f"])
+  var seen = Screen.after(["f"])
   seen.file.contents = early_match
-  seen.type_keys(" ")
+  seen.press(" ", until: :shown)
   seen.expect_to_say([question, "40 turns"])
-  seen.press("")
+  seen.wait_until(:replied)
   seen.expect_to_say([question, "39 turns"])
-  seen.type_keys(each("y", "Y"))
+  seen.press(each("y", "Y"), until: :shown)
   seen.expect_saved()
 }
 
 test "the question waits its turn behind the one about giving up" {
-  var seen = screen_after(["f"], unwritable)
-  seen.type_keys(" q")
+  var seen = Screen.after(["f"], unwritable)
+  seen.press(" q", until: :shown)
   seen.file = MemoryFile { contents: early_match }
-  seen.press("")
+  seen.wait_until(:replied)
   expect seen.text.contains("Give up this match?") and not seen.text.contains(question)
   answer = each("y", "n", "\x1b")
-  seen.press(answer)
+  seen.press(answer, until: :replied)
   expect seen.session.has_quit() == (answer == "y") and seen.file.contents == early_match
   if answer != "y" {
     expect seen.text.contains(question) and not seen.text.contains("Give up")
@@ -1196,53 +1186,53 @@ test "the question waits its turn behind the one about giving up" {
 }
 
 test "y asks again if the match that it asked about has given way to something else" {
-  var seen = screen_after([each("", "f")])
+  var seen = Screen.after([each("", "f")])
   seen.file.contents = early_match
-  seen.press(if seen.app.play is none { "f" } else { " " })
+  seen.press(if seen.app.play is none { "f" } else { " " }, until: :replied)
   seen.file.contents = "hello"
-  seen.press("y")
+  seen.press("y", until: :replied)
   expect seen.text.contains(question) and seen.file.contents == "hello"
-  seen.press("y")
+  seen.press("y", until: :replied)
   seen.expect_saved()
 }
 
 test "a save that never reached the file gives no right to the same match from elsewhere" {
-  var seen = screen_after(["f", " "], unwritable)
-  seen.file = screen_after(["f", " "]).file
-  seen.press(" ")
+  var seen = Screen.after(["f", " "], unwritable)
+  seen.file = Screen.after(["f", " "]).file
+  seen.press(" ", until: :replied)
   seen.expect_to_say([question])
 }
 
 test "a new match has no right to what the one before it saved" {
-  var seen = screen_after(["c", "u"], MemoryFile { contents: finished_match })
+  var seen = Screen.after(["c", "u"], MemoryFile { contents: finished_match })
   seen.file.is_writable = false
-  for keys in ["tt", "n", "f"] { seen.press(keys) }
+  for keys in ["tt", "n", "f"] { seen.press(keys, until: :replied) }
   expect seen.text.contains(question) and seen.app.play is none
 }
 
 test "the computer's turn stays on the screen for as long as the program is kept busy" {
   var seen = screen_at(:computer_moving)
-  for _ in 0..5 { seen.pass(1s) }
+  for _ in 0..5 { seen.wait(1s) }
   seen.expect_to_say(["The computer is moving…", "40 turns"])
 
   // A take-back's save keeps it busy too, even if it comes with the last beat.
-  seen.session.send_keys("u")
-  seen.pass(hold.beat)
+  seen.session.advance(hold.beat)
+  seen.press("u", until: :handled)
   seen.expect_to_say(["The computer is moving…"])
-  seen.type_keys(" ")
-  seen.expect_same_as(screen_after(["f"]))
+  seen.press(" ", until: :shown)
+  seen.expect_same_as(Screen.after(["f"]))
 }
 
 test "every change of the next game's level is saved, even back to the first game's" {
   set_time_limit(120s)
-  var seen = screen_after(["{each(1..=3)}f"])
+  var seen = Screen.after(["{each(1..=3)}f"])
   seen.press_until(" ", "Next game")
 
   // This has every level straight after every level.
   for at in [0, 0, 1, 1, 2, 2, 0, 2, 1, 0] {
-    seen.press("{at + 1}")
+    seen.press("{at + 1}", until: :replied)
     var next_run = seen.reopened()
-    next_run.press("c")
+    next_run.press("c", until: :replied)
     next_run.expect_to_say(["Next game: {Level.all[at].name} (1-3 to change)"])
   }
 }

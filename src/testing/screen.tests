@@ -38,17 +38,17 @@ pub fn Screen.new(
   opened
 }
 
-// Starts with `--seed 3`, and waits for the player's turn after each group of keys.
-pub fn screen_after(groups: [Str], file: MemoryFile = MemoryFile {}) -> Screen {
+// Starts with `--seed 3`, and waits until all is at rest after each group of keys.
+pub fn Screen.after(groups: [Str], file: MemoryFile = MemoryFile {}) -> Screen {
   var seen = Screen.new(3, file: file)
-  for keys in groups { seen.take_turn(keys) }
+  for keys in groups { seen.press(keys, until: :at_rest) }
   seen
 }
 
 // The menu of the next run, which has another seed.
 pub fn Screen.reopened(self) -> Screen { Screen.new(4, file: @file) }
 
-pub fn Screen.render(edit self) {
+fn Screen.render(edit self) {
   frame = @session.render((edit provider) => with ui.View = edit provider {
     with SaveFile = edit @file { view.show(edit @app) }
   })
@@ -62,57 +62,60 @@ pub fn Screen.render(edit self) {
   }
 }
 
-pub fn Screen.pass(edit self, time: Duration) {
+// How long a test waits. Each of these includes the ones above it.
+pub type Until =
+  | handled  // No time passes.
+  | shown    // If the computer's turn has just ended, the screen has caught up with that.
+  | replied  // The computer's pause is over, and its reply shows if it had one to make.
+  | at_rest  // The pieces have stopped gliding.
+
+pub fn Screen.press(edit self, keys: Str, until: Until) {
+  @session.send_keys(keys, uses_alt: false)
+  @wait_until(until)
+}
+
+pub fn Screen.wait_until(edit self, until: Until) {
+  match until {
+    :handled => @render()
+    :shown => {
+      @wait_until(:handled)
+      if @app.hold.shown() is none { return }
+      for _ in 0..3 { @wait(hold.beat) }
+    }
+    :replied => {
+      @wait_until(:shown)
+      @session.advance(computer_pause)
+      @wait_until(:shown)
+    }
+    :at_rest => for _ in 0..=glide.frames { @wait_until(:replied) }
+  }
+}
+
+pub fn Screen.wait(edit self, time: Duration) {
   @session.advance(time)
   @render()
 }
 
-// If the computer's turn has just ended, this waits for the screen to show that.
-fn Screen.catch_up(edit self) {
-  if @app.hold.shown() is none { return }
-  for _ in 0..3 { @pass(hold.beat) }
-}
-
-pub fn Screen.type_keys(edit self, typed: Str) {
-  @session.send_keys(typed, uses_alt: false)
+pub fn Screen.resize(edit self, columns: Int, rows: Int) {
+  @session.resize((columns, rows))
   @render()
-  @catch_up()
-}
-
-// Types the keys, and then lets the computer move.
-pub fn Screen.press(edit self, keys: Str) {
-  @type_keys(keys)
-  @session.advance(computer_pause)
-  @render()
-  @catch_up()
-}
-
-// Lets the computer move if it's going to, and the pieces arrive.
-pub fn Screen.settle(edit self) {
-  for _ in 0..glide.frames { @press("") }
-}
-
-pub fn Screen.take_turn(edit self, keys: Str) {
-  @press(keys)
-  @settle()
 }
 
 pub fn Screen.press_until(edit self, keys: Str, text: Str) {
-  for _ in 0..40 { @press(keys) }
+  for _ in 0..40 { @press(keys, until: :replied) }
   expect @text.contains(text)
 }
 
 // Types the moves that a player of this level would choose, and returns how the fish ended.
 pub fn Screen.finish_game(edit self, skill: Level) -> Shoal {
   var rng = random.new(1)
-  @settle()
+  @wait_until(:at_rest)
   while not @contest().game.is_over() {
     game = @contest().game
     move = computer.choose(game, skill, edit rng)
-    @session.send_keys(keys_for(game, move))
-    @render()
+    @press(keys_for(game, move), until: :handled)
     expect @contest().game == game.after(move)
-    @settle()
+    @wait_until(:at_rest)
     @expect_to_show(@contest().game)
   }
 
@@ -125,10 +128,10 @@ fn tally(fish: Shoal) -> Text {
 
 // Plays both games, and returns how many more fish the player got through than the computer.
 pub fn Screen.finish_match(edit self, skill: Level) -> Int {
-  @settle()
+  @wait_until(:at_rest)
   start = @contest()
   first = @finish_game(skill)
-  @press("s")
+  @press("s", until: :replied)
   leader = if start.human_side is :shoal { "You" } else { "The computer" }
   expect @text.contains("{leader} got {first.escaped()} through")
   expect @contest().game.hunter == start.game.hunter
