@@ -13,16 +13,19 @@ import ./river { Direction, Square }
 import ./testing/keystrokes { arrow, down, keys_for, left, letter_at, right, up }
 import ./testing/wording { question }
 import ./testing/screen { Screen }
+import ./testing/places { Place, first_scores, screen_at }
 
 test "a player who does nothing on either side loses the match" {
   var seen = Screen.new()
   seen.press("1f", until: :replied)
   expect seen.app.play?.level() == :easy and seen.text.contains("Game 1 of 2: you are the shoal")
-  seen.press_until(" ", "Your shoal:        0 got through")
+  seen.idle_to_scores()
+  seen.expect_to_say(["Your shoal:        0 got through"])
   seen.press("s", until: :replied)
   expect seen.text.contains("Game 2 of 2: you are the spinosaurus")
   expect seen.text.contains("You got 0 through")
-  seen.press_until("tt", "The computer wins the match.")
+  seen.idle_to_scores()
+  seen.expect_to_say(["The computer wins the match."])
   seen.press("n", until: :replied)
   expect seen.text.contains("Start as the fish")
 }
@@ -106,7 +109,8 @@ test "q on the menu quits at once, but between unsaved games it asks" {
 
   seen = Screen.new(file: unwritable)
   seen.press("1f", until: :replied)
-  seen.press_until(" ", "Press s to swap sides.")
+  seen.idle_to_scores()
+  seen.expect_to_say(["Press s to swap sides."])
   seen.press("q", until: :replied)
   expect seen.text.contains("Give up this match?") and not seen.session.has_quit()
 }
@@ -124,10 +128,18 @@ test "keys don't reach the game from behind the question or the rules" {
 test "the keys of play can't skip a game's result" {
   var seen = Screen.new()
   seen.press("1f", until: :replied)
-  seen.press_until(" ", "Press s to swap sides.")
+  seen.idle_to_scores()
+  seen.expect_to_say(["Press s to swap sides."])
   ended = seen.contest()
   seen.press("abcdefghijklrtn \r{arrow(each(Direction.all))}", until: :replied)
   expect seen.contest() == ended
+}
+
+test "the keys of play can't skip the match's result" {
+  var seen = screen_at(:match_over)
+  ended = seen.contest()
+  seen.press("abcdefghijklrtt \r{right}{left}{up}{down}", until: :replied)
+  expect seen.contest() == ended and seen.text.contains("Press n for a new one")
 }
 
 test "a preview draws the position after the stroke, and Esc drops it" {
@@ -215,47 +227,6 @@ test "with Caps Lock on, the help lines still show small letters" {
 }
 
 const alphabet = "abcdefghijklmnopqrstuvwxyz"
-
-type Place =
-  | menu
-  | saved_match
-  | replacing
-  | rules
-  | shoal
-  | fish_picked
-  | hunter
-  | preview
-  | computer_moving
-  | looking_back
-  | first_game_over
-  | match_over
-
-fn screen_at(place: Place) -> Screen {
-  var seen = Screen.new(3)
-  match place {
-    :menu => {}
-    :saved_match => seen = Screen.after(["f"]).reopened()
-    :replacing => seen = Screen.after(["f"], MemoryFile { contents: "hello" })
-    :rules => seen.press("f?", until: :replied)
-    :shoal => seen.press("f", until: :at_rest)
-    :fish_picked => seen.press("fa", until: :at_rest)
-    :hunter => seen.press("s", until: :at_rest)
-    :preview => seen = Screen.after(["s", "l"])
-    :computer_moving => { seen.press("f ", until: :handled) }
-    :looking_back => seen = Screen.after(["f", " ", "v"])
-    :first_game_over => {
-      seen.press("1f", until: :replied)
-      seen.press_until(" ", "Press s to swap sides.")
-    }
-    :match_over => {
-      seen = screen_at(:first_game_over)
-      seen.press("s", until: :replied)
-      seen.press_until("tt", "Press n for a new one")
-    }
-  }
-
-  seen
-}
 
 test "on every screen, each capital does what its small letter does" {
   set_time_limit(120s)
@@ -487,7 +458,8 @@ test "the marks show in the second game too, and at every level" {
   set_time_limit(120s)
   var seen = Screen.new(file: unwritable)
   seen.press(each("1s", "2s", "3s"), until: :replied)
-  seen.press_until("tt", "Press s to swap sides.")
+  seen.idle_to_scores()
+  seen.expect_to_say(["Press s to swap sides."])
   seen.press("s", until: :replied)
   seen.swim_checking_marks(1)
 }
@@ -532,8 +504,7 @@ test "u drops a pick or a preview, unless there's nothing to take back" {
 }
 
 test "u reopens a game or the match, but never crosses the swap, and the scores count it" {
-  var seen = Screen.after(["f"])
-  seen.press_until(" ", "Press s to swap sides.")
+  var seen = first_scores("f")
   expect seen.text.contains("u take back   v look back") and not seen.text.contains("taken back")
   seen.press("u", until: :at_rest)
   expect seen.text.contains(" 1 turn until night") and not seen.text.contains("Your shoal")
@@ -542,8 +513,12 @@ test "u reopens a game or the match, but never crosses the swap, and the scores 
   seen.press("s", until: :at_rest)
   seen.press("u", until: :at_rest)
   seen.expect_to_say(["Nothing to take back.", "Game 2 of 2"])
-  seen.press_until("tt", "The computer wins the match.")
-  seen.expect_to_say(["Computer's shoal:  7 got through", "1 move taken back"])
+  seen.idle_to_scores()
+  seen.expect_to_say([
+    "The computer wins the match.",
+    "Computer's shoal:  7 got through",
+    "1 move taken back",
+  ])
 
   seen.press("u", until: :at_rest)
   seen.expect_to_say(["Choose a stroke"])
@@ -563,8 +538,7 @@ test "the scores keep their count when long news pushes them to the last row" {
 }
 
 test "v steps and jumps through both games, and then returns to the preview" {
-  var seen = Screen.after(["f"])
-  seen.press_until(" ", "Press s to swap sides.")
+  var seen = first_scores("f")
   for keys in ["s", "l"] { seen.press(keys, until: :at_rest) }
   before = copy seen
   for (keys, place) in [
@@ -682,8 +656,8 @@ test "a failed save shows on every screen" {
     seen.expect_to_say(["Not saved"])
   }
 
-  seen.press_until(" ", "Press s to swap sides.")
-  seen.expect_to_say(["Not saved"])
+  seen.idle_to_scores()
+  seen.expect_to_say(["Press s to swap sides.", "Not saved"])
 }
 
 test "c continues at the match's own level and seed, as if there had been no break" {
@@ -852,12 +826,11 @@ test "the top row names the level, in play and in a look back" {
   seen.expect_level(level)
 }
 
-// The first game's scores, after waiting it out as the shoal at normal.
-fn first_scores(file: MemoryFile = MemoryFile {}) -> Screen {
-  var seen = Screen.after(["f"], file)
-  seen.expect_level(:normal)
-  seen.press_until(" ", "Next game: normal (1-3 to change)")
-  seen
+test "the first scores offer the level that has just been played" {
+  (menu_keys, level) = each(("1f", Level.easy), ("f", Level.normal), ("3f", Level.hard))
+  seen = first_scores(menu_keys)
+  seen.expect_level(level)
+  seen.expect_to_say(["Next game: {level.name} (1-3 to change)"])
 }
 
 fn Screen.expect_reply(edit self, keys: Str, reply: Str) {
@@ -866,7 +839,7 @@ fn Screen.expect_reply(edit self, keys: Str, reply: Str) {
 }
 
 test "3 at the scores makes the second game hard, for this match alone" {
-  var seen = first_scores()
+  var seen = first_scores("f")
   seen.press("3", until: :handled)
   seen.expect_to_say(["Next game: hard (1-3 to change)"])
   seen.expect_level(:normal)
@@ -876,7 +849,8 @@ test "3 at the scores makes the second game hard, for this match alone" {
   seen.expect_reply("{down}{down}", "Fish D swims north.")
   seen.expect_reply("tt", "The line ABC swims upstream.")
 
-  seen.press_until("tt", "The computer wins the match.")
+  seen.idle_to_scores()
+  seen.expect_to_say(["The computer wins the match."])
   seen.wait_until(:at_rest)
   ended = copy seen
   seen.press("1", until: :replied)
@@ -886,11 +860,12 @@ test "3 at the scores makes the second game hard, for this match alone" {
   expect seen.highlighted == ["2 normal"]
   seen.press("f", until: :replied)
   seen.expect_level(:normal)
-  seen.press_until(" ", "Next game: normal")
+  seen.idle_to_scores()
+  seen.expect_to_say(["Next game: normal"])
 }
 
 test "choosing the first game's level again is the same as never choosing" {
-  var seen = first_scores(), straight = first_scores()
+  var seen = first_scores("f"), straight = first_scores("f")
   for (digit, name) in [("3", "hard"), ("1", "easy"), ("2", "normal")] {
     seen.press(digit, until: :replied)
     seen.expect_to_say(["Next game: {name} (1-3 to change)"])
@@ -917,9 +892,8 @@ test "the computer hunts at the chosen level too" {
     ("", [lunges, paddles, paddles], 0),
   )
 
-  var seen = Screen.after(["3", "s"])
-  seen.press_until("tt", "Next game: hard (1-3 to change)")
-  seen.expect_to_say(["Computer's shoal:  9 got through"])
+  var seen = first_scores("3s")
+  seen.expect_to_say(["Next game: hard (1-3 to change)", "Computer's shoal:  9 got through"])
   seen.press("{digit}sa", until: :at_rest)
   for reply in replies { seen.expect_reply(right, reply) }
   seen.expect_to_say(["Caught {caught}"])
@@ -945,13 +919,13 @@ test "the digits do nothing elsewhere in a match" {
 }
 
 test "no level is chosen behind the rules, a question or a look back, or by another digit" {
-  var seen = first_scores(unwritable)
+  var seen = first_scores("f", unwritable)
   for keys in [each("?", "q", "v"), "1", "\x1b", "4", "0"] { seen.press(keys, until: :replied) }
   seen.expect_to_say(["Next game: normal (1-3 to change)"])
 }
 
 test "the choice outlasts a look back, and quitting and continuing" {
-  var straight = first_scores()
+  var straight = first_scores("f")
   straight.press("3", until: :at_rest)
   var seen = straight.reopened()
   seen.expect_to_say(["Continue game 1 as the shoal", "Level normal"])
@@ -966,7 +940,7 @@ test "the choice outlasts a look back, and quitting and continuing" {
 }
 
 test "reopening the first game drops the choice" {
-  var seen = first_scores()
+  var seen = first_scores("f")
   seen.press("3u", until: :at_rest)
   if each(false, true) {
     seen = seen.reopened()
@@ -980,7 +954,7 @@ test "reopening the first game drops the choice" {
 }
 
 test "the second game keeps its level through take-backs and a restart" {
-  var seen = first_scores()
+  var seen = first_scores("f")
   for keys in ["3s", "tt", "uu", down + down, "ll"] { seen.press(keys, until: :at_rest) }
   seen = seen.reopened()
   seen.expect_to_say(["Continue game 2 as the spinosaurus", "Level hard, 38 turns left"])
@@ -991,7 +965,7 @@ test "the second game keeps its level through take-backs and a restart" {
 }
 
 test "a look back names the level of the game that it shows" {
-  var seen = first_scores()
+  var seen = first_scores("f")
   seen.press("3s", until: :at_rest)
   for (keys, level) in [
     ("v", Level.hard),
@@ -1008,9 +982,7 @@ test "the choice fits below the longest news, with the largest take-back count" 
   // This names all twelve fish, and everything that a stroke can do to them.
   longest = "The spinosaurus turns right. A is caught! B, C, D are pushed aside. "
     + "E, F, G, H are pulled along. I, J, K, L jam and stay put."
-  (start, keys) = each(("f", " "), ("s", "tt"))
-  var seen = Screen.after([start])
-  seen.press_until(keys, "Next game")
+  var seen = first_scores(each("f", "s"))
   contents = seen.file.contents else panic("it wasn't saved")
   history = record.decode(contents.replace(`"taken_back":0`, `"taken_back":4294967295`))
     else panic("it didn't open")
@@ -1225,8 +1197,7 @@ test "the computer's turn stays on the screen for as long as the program is kept
 
 test "every change of the next game's level is saved, even back to the first game's" {
   set_time_limit(120s)
-  var seen = Screen.after(["{each(1..=3)}f"])
-  seen.press_until(" ", "Next game")
+  var seen = first_scores("{each(1..=3)}f")
 
   // This has every level straight after every level.
   for at in [0, 0, 1, 1, 2, 2, 0, 2, 1, 0] {

@@ -101,9 +101,14 @@ pub fn Screen.resize(edit self, columns: Int, rows: Int) {
   @render()
 }
 
-pub fn Screen.press_until(edit self, keys: Str, text: Str) {
-  for _ in 0..40 { @press(keys, until: :replied) }
-  expect @text.contains(text)
+// Waits as the shoal, or thrashes as the hunter, in each turn that's left of this game.
+pub fn Screen.idle_to_scores(edit self) {
+  keys = if @contest().human_side is :shoal { " " } else { "tt" }
+  while not @contest().game.is_over() {
+    before = @contest().game
+    @press(keys, until: :replied)
+    expect @contest().game.turns_left == before.turns_left - 1
+  }
 }
 
 // Types the moves that a player of this level would choose, and returns how the fish ended.
