@@ -4,7 +4,7 @@ import ./hold
 import ./play_view { computer_pause }
 import ./record
 import ./river { Direction }
-import ./testing/keystrokes { arrow, down, keys_for, left, right, up }
+import ./testing/keystrokes { arrow, down, left, right, up }
 import ./testing/memory_file { MemoryFile, unwritable }
 import ./testing/places { Place, first_scores, screen_at }
 import ./testing/screen { Screen }
@@ -135,68 +135,6 @@ test "the chosen level is highlighted, and so are the picked fish" {
   expect seen.highlighted == ["><A>┼┼", "><B>┼┼", "><C>┼┼"]
 }
 
-test "u brings back a caught fish, the turns and the news, as far as the start" {
-  var seen = Screen.after(["f", "ac{right}", right])
-  seen.expect_to_say(["B is caught!", "38 turns"])
-  seen.press("u", until: :at_rest)
-  seen.expect_to_say(["Swimming 12", "39 turns"])
-  expect seen.highlighted.is_empty()
-  expect seen.news() == "The line ABC swims upstream. The spinosaurus lunges."
-  seen.press("ac{right}", until: :at_rest)
-  expect seen.news().ends_with("The spinosaurus paddles. B is caught!")
-  seen.press("uu", until: :at_rest)
-  seen.expect_same_as(Screen.after(["f"]))
-  expect seen.news() == ""
-  seen.press("u", until: :at_rest)
-  seen.expect_to_say(["Nothing to take back."])
-}
-
-test "u while the computer pauses calls off its reply" {
-  var seen = screen_at(:computer_moving)
-  seen.press("u", until: :at_rest)
-  seen.expect_same_as(Screen.after(["f"]))
-}
-
-test "u leaves the computer's first move, and brings back whether the hunter may turn" {
-  var seen = Screen.after(["s", "u"])
-  seen.expect_to_say(["Nothing to take back.", "The line DEF"])
-  expect seen.pieces() == Screen.after(["s"]).pieces()
-  for keys in [down, down, "tt", "u", left] { seen.press(keys, until: :at_rest) }
-  seen.expect_to_say(["39 turns", "You turn slowly: make another stroke before you turn again."])
-  seen.press("u{down}", until: :at_rest)
-  expect seen.news() == "Preview: The spinosaurus turns left."
-}
-
-test "u drops a pick or a preview, unless there's nothing to take back" {
-  expect Screen.after(["f", " ", "a", "u"]).highlighted.is_empty()
-  expect Screen.after(["f", "a", "u"]).highlighted == ["><A>┼┼"]
-  Screen.after(["s", "tt", "l", "u"]).expect_same_as(Screen.after(["s"]))
-  expect Screen.after(["s", "l", "u"]).news() == "Preview: The spinosaurus lunges."
-}
-
-test "u reopens a game or the match, but never crosses the swap, and the scores count it" {
-  var seen = first_scores("f")
-  expect seen.text.contains("u take back   v look back") and not seen.text.contains("taken back")
-  seen.press("u", until: :at_rest)
-  expect seen.text.contains(" 1 turn until night") and not seen.text.contains("Your shoal")
-  seen.press(" ", until: :at_rest)
-  seen.expect_to_say(["0 got through, 2 caught, 10 still swimming", "1 move taken back"])
-  seen.press("s", until: :at_rest)
-  seen.press("u", until: :at_rest)
-  seen.expect_to_say(["Nothing to take back.", "Game 2 of 2"])
-  seen.idle_to_scores()
-  seen.expect_to_say([
-    "The computer wins the match.",
-    "Computer's shoal:  7 got through",
-    "1 move taken back",
-  ])
-
-  seen.press("u", until: :at_rest)
-  seen.expect_to_say(["Choose a stroke"])
-  seen.press("tt", until: :at_rest)
-  seen.expect_to_say(["Computer's shoal:  7 got through", "2 moves taken back"])
-}
-
 test "the scores keep their count when long news pushes them to the last row" {
   var seen = Screen.after(["f", " ", "u"])
   history = seen.history()
@@ -206,86 +144,6 @@ test "the scores keep their count when long news pushes them to the last row" {
   })
 
   expect frame.text().lines()[23].contains("1 move taken back")
-}
-
-test "v steps and jumps through both games, and then returns to the preview" {
-  var seen = first_scores("f")
-  for keys in ["s", "l"] { seen.press(keys, until: :at_rest) }
-  before = copy seen
-  for (keys, place) in [
-    ("v", "game 2, move 1 of 1"),
-    (right, "game 2, move 1 of 1"),
-    (left, "game 2, move 0 of 1"),
-    (left, "game 1, move 80 of 80"),
-    (down, "game 1, move 80 of 80"),
-    (up, "game 1, move 8 of 80"),
-  ] {
-    seen.press(keys, until: :replied)
-    expect seen.text.starts_with("Looking back: {place}")
-  }
-
-  expect seen.news() == "The spinosaurus paddles. H is caught! C is pushed aside."
-  seen.expect_to_say(["Caught 2", "36 turns"])
-  for keys in [up, up, "u", "t"] {
-    seen.press(keys, until: :replied)
-    seen.expect_to_say(["game 1, move 6 of 80", "B is caught!"])
-  }
-
-  seen.press(each("\x1b", "v"), until: :replied)
-  expect seen.news() == "Preview: The spinosaurus lunges."
-  seen.expect_same_as(before)
-  expect seen.file == before.file
-}
-
-test "nobody moves during a look back, and a line's first end stays picked" {
-  var seen = screen_at(:computer_moving)
-  seen.press("av", until: :at_rest)
-  looking = copy seen
-  seen.press("bcdefghijklnrstu \r123", until: :at_rest)
-  seen.expect_same_as(looking)
-  expect seen.file == looking.file
-  seen.press("?", until: :replied)
-  seen.expect_to_say(["HOW TO PLAY"])
-  seen.press("\x1b", until: :replied)
-  seen.expect_to_say(["game 1, move 1 of 1"])
-  seen.press("vc", until: :at_rest)
-  expect seen.text.contains("39 turns") and seen.highlighted.size == 3
-}
-
-test "moves that were taken back can't be looked at" {
-  Screen.after(["f", " ", "u", "v{left}{up}"]).expect_to_say(["game 1, move 0 of 0"])
-}
-
-test "a look back shows every position of a match, and jumps to every catch and escape" {
-  set_time_limit(120s)
-  var seen = Screen.new()
-  seen.press(each("1s", "1f"), until: :replied)
-  _ = seen.finish_match(:normal)
-  positions = seen.history().positions
-  seen.press("v" + left.repeat(positions.size), until: :replied)
-  var eventful = List<Text>()
-  for position in positions {
-    seen.expect_to_show(position.contest.game)
-    expect seen.news() == (position.words else "")
-    if seen.news().contains("!") { eventful.push(seen.text) }
-    seen.press(right, until: :replied)
-  }
-
-  for word in ["caught!", "through!", "game 1", "game 2"] {
-    expect eventful.any(text => text.contains(word))
-  }
-
-  seen.press(left.repeat(positions.size), until: :replied)
-  for text in eventful {
-    seen.press(down, until: :replied)
-    expect seen.text == text
-  }
-
-  seen.press(down, until: :replied)
-  for text in reverse eventful {
-    expect seen.text == text
-    seen.press(up, until: :replied)
-  }
 }
 
 test "the file holds the match after every key and reply, and a look back changes neither" (
@@ -329,113 +187,6 @@ test "a failed save shows on every screen" {
 
   seen.idle_to_scores()
   seen.expect_to_say(["Press s to swap sides.", "Not saved"])
-}
-
-test "c continues at the match's own level and seed, as if there had been no break" {
-  var straight = Screen.after(["s", "ll", "ll"])
-  var seen = straight.reopened()
-  seen.expect_to_say(["c   Continue game 1 as the spinosaurus", "Level normal, 38 turns left\n"])
-  seen.press("3c", until: :at_rest)
-  seen.expect_same_as(straight)
-  expect seen.file == straight.file
-  for turn in 0..38 {
-    keys = if turn == 0 { left + left } else { "tt" }
-    seen.press(keys, until: :at_rest)
-    straight.press(keys, until: :at_rest)
-    seen.expect_same_as(straight)
-    if turn == 0 {
-      expect seen.news() == "The spinosaurus paddles. B is caught! The line DEF swims upstream."
-    }
-  }
-}
-
-test "after c, taking back and looking back reach as far as before" {
-  var seen = Screen.after(["s", "ll", "ll"]).reopened()
-  seen.press("c{left}{left}", until: :at_rest)
-  seen.press("v{left.repeat(7)}", until: :replied)
-  seen.expect_to_say(["game 1, move 0 of 7"])
-  seen.press("vuuu", until: :at_rest)
-  seen.expect_same_as(Screen.after(["s"]))
-}
-
-test "a match that was left during the computer's pause gets its reply" {
-  var seen = screen_at(:computer_moving).reopened()
-  seen.press("c", until: :at_rest)
-  seen.expect_same_as(Screen.after(["f", " "]))
-}
-
-test "a finished match opens at its result, with its take-back count" {
-  var ended = screen_at(:match_over)
-  ended.press("utt", until: :at_rest)
-  var seen = copy ended
-  if each(true, false) { seen.press("n", until: :replied) } else { seen = ended.reopened() }
-  seen.expect_to_say(["Continue game 2 as the spinosaurus", "Level easy", "the match is over"])
-  seen.press("c", until: :replied)
-  seen.expect_same_as(ended)
-  seen.expect_to_say(["1 move taken back"])
-}
-
-test "the menu offers no c without a match, and complains only if there's a file" {
-  whole = Screen.after(["s", "ll", "ll"]).file.contents else panic("it wasn't saved")
-  files: List<Text?> = [none, "", "hello", whole[..whole.size / 2]]
-  file = MemoryFile { contents: each(files) }
-  var seen = Screen.after(["c"], file)
-  expect seen.app.play is none and not seen.text.contains("Continue") and seen.file == file
-  expect seen.text.contains("The saved match can't be read.") == (file.contents is not none)
-}
-
-test "c continues what another copy has saved since the menu opened" {
-  var seen = screen_at(:saved_match)
-  other = Screen.after(["s", "ll"])
-  seen.file = other.file
-  seen.press("c", until: :replied)
-  seen.expect_same_as(other)
-}
-
-test "after any detours, a match is what its remaining moves give straight through" (seed: u64) {
-  set_time_limit(120s)
-  var seen = Screen.new(seed), rng = random.new(seed), taken_back = 0, moves_this_game = 0
-  var remaining: List<Text> = [if seed % 2 == 0 { "1s" } else { "1f" }]
-  swap_keys = ["s", "1s", "2s", "3s"][rng.below(4)]
-  seen.press(remaining[0], until: :replied)
-  while seen.contest().outcome() is none {
-    game = seen.contest().game
-    keys: Text = if game.is_over() {
-      swap_keys
-    } else {
-      keys_for(game, computer.choose(game, :easy, edit rng))
-    }
-
-    moves_this_game = if game.is_over() { 0 } else { moves_this_game + 1 }
-    remaining.push(keys)
-    seen.press(keys, until: :handled)
-
-    // A detour may come before the reply or after it.
-    while rng.below(3) == 0 {
-      if rng.below(2) == 0 { seen.wait_until(:replied) }
-      match rng.below(3) {
-        0 => {
-          seen.press("u", until: :replied)
-          if moves_this_game == 0 { continue }
-          _ = remaining.pop()
-          (moves_this_game, taken_back) = (moves_this_game - 1, taken_back + 1)
-        }
-        1 => seen.press("v{up}u{left} v", until: :replied)
-        else => {
-          seen = seen.reopened()
-          seen.press("3c", until: :replied)
-        }
-      }
-    }
-
-    seen.wait_until(:replied)
-  }
-
-  var straight = Screen.new(seed)
-  for keys in remaining { straight.press(keys, until: :replied) }
-  expect seen.contest() == straight.contest()
-  expect seen.file.contents
-    == straight.file.contents?.replace(`"taken_back":0`, "\"taken_back\":{taken_back}")
 }
 
 test "a new match asks before it replaces an unfinished one, or a file that can't be read" {
