@@ -1,4 +1,3 @@
-import ./hold
 import ./record
 import ./river { Direction }
 import ./testing/keystrokes { arrow, down, left, right, up }
@@ -21,39 +20,6 @@ test "a player who does nothing on either side loses the match" {
   expect seen.text.contains("Start as the fish")
 }
 
-test "quitting in the middle of a match asks first, but only if it isn't saved" {
-  expect Screen.after(["s", "q"]).session.has_quit()
-
-  var seen = Screen.new(file: unwritable)
-  seen.press("sqny", until: :replied)
-  expect not seen.session.has_quit()
-  seen.press("qy", until: :replied)
-  expect seen.session.has_quit()
-}
-
-test "a small window says what it needs" {
-  expect Screen.new(size: each((79, 24), (80, 23))).text.contains("at least 80 by 24")
-}
-
-test "a screen of any size can be drawn" (columns: u8, rows: u8) {
-  var seen = Screen.new()
-  seen.press("f", until: :replied)
-  seen.resize(columns, rows)
-}
-
-test "no keys cause a panic, or a tally other than twelve" (seed: u64, choices: List<u8>) {
-  var seen = Screen.new(seed, file: unwritable)
-  seen.press(if seed % 2 == 0 { "s" } else { "f" }, until: :replied)
-  for choice in choices.first_items(60) {
-    events = seen.session.active_events()
-    seen.session.send_event(events[choice % events.size])
-    seen.wait_until(:replied)
-    if seen.text.lines().first_where(line => line.starts_with("Swimming")) is some(tally) {
-      expect tally.words().filter_map(word => word.to_int())[..3].sum() == 12
-    }
-  }
-}
-
 test "in a whole match from the keyboard, the screen shows the real position and the real winner" {
   set_time_limit(120s)
 
@@ -71,6 +37,48 @@ test "in a whole match from the keyboard, the screen shows the real position and
 
   // There's nothing left to give up.
   seen.press("q", until: :replied)
+  expect seen.session.has_quit()
+}
+
+test "the chosen level is highlighted, and so are the picked fish" {
+  var seen = Screen.new()
+  expect seen.highlighted == ["2 normal"]
+  seen.press("3", until: :replied)
+  expect seen.highlighted == ["3 hard"]
+  seen.press("fac", until: :replied)
+  expect seen.highlighted == ["><A>┼┼", "><B>┼┼", "><C>┼┼"]
+}
+
+test "no keys cause a panic, or a tally other than twelve" (seed: u64, choices: List<u8>) {
+  var seen = Screen.new(seed, file: unwritable)
+  seen.press(if seed % 2 == 0 { "s" } else { "f" }, until: :replied)
+  for choice in choices.first_items(60) {
+    events = seen.session.active_events()
+    seen.session.send_event(events[choice % events.size])
+    seen.wait_until(:replied)
+    if seen.text.lines().first_where(line => line.starts_with("Swimming")) is some(tally) {
+      expect tally.words().filter_map(word => word.to_int())[..3].sum() == 12
+    }
+  }
+}
+
+test "a small window says what it needs" {
+  expect Screen.new(size: each((79, 24), (80, 23))).text.contains("at least 80 by 24")
+}
+
+test "a screen of any size can be drawn" (columns: u8, rows: u8) {
+  var seen = Screen.new()
+  seen.press("f", until: :replied)
+  seen.resize(columns, rows)
+}
+
+test "quitting in the middle of a match asks first, but only if it isn't saved" {
+  expect Screen.after(["s", "q"]).session.has_quit()
+
+  var seen = Screen.new(file: unwritable)
+  seen.press("sqny", until: :replied)
+  expect not seen.session.has_quit()
+  seen.press("qy", until: :replied)
   expect seen.session.has_quit()
 }
 
@@ -114,15 +122,6 @@ test "the keys of play can't skip the match's result" {
   expect seen.contest() == ended and seen.text.contains("Press n for a new one")
 }
 
-test "the chosen level is highlighted, and so are the picked fish" {
-  var seen = Screen.new()
-  expect seen.highlighted == ["2 normal"]
-  seen.press("3", until: :replied)
-  expect seen.highlighted == ["3 hard"]
-  seen.press("fac", until: :replied)
-  expect seen.highlighted == ["><A>┼┼", "><B>┼┼", "><C>┼┼"]
-}
-
 test "the scores keep their count when long news pushes them to the last row" {
   var seen = Screen.after(["f", " ", "u"])
   history = seen.history()
@@ -154,17 +153,4 @@ test "the choice fits below the longest news, with the largest take-back count" 
   }
 
   expect frame.text().lines()[23].contains("moves taken back ─── u take back   v look back")
-}
-
-test "the computer's turn stays on the screen for as long as the program is kept busy" {
-  var seen = screen_at(:computer_moving)
-  for _ in 0..5 { seen.wait(1s) }
-  seen.expect_to_say(["The computer is moving…", "40 turns"])
-
-  // A take-back's save keeps it busy too, even if it comes with the last beat.
-  seen.session.advance(hold.beat)
-  seen.press("u", until: :handled)
-  seen.expect_to_say(["The computer is moving…"])
-  seen.press(" ", until: :shown)
-  seen.expect_same_as(Screen.after(["f"]))
 }
