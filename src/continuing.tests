@@ -67,6 +67,15 @@ test "c continues what another copy has saved since the menu opened" {
   seen.expect_same_as(other)
 }
 
+test "c stays on the menu if the file has gone since the menu opened" {
+  var seen = Screen.after(["f", " ", "q"]).reopened()
+  seen.expect_to_say(["Continue"])
+  seen.file.contents = none
+  seen.press("c", until: :at_rest)
+  seen.expect_to_say(["Start as the fish"])
+  expect not seen.text.contains("Continue") and seen.file.contents is none
+}
+
 test "after any detours, a match is what its remaining moves give straight through" (seed: u64) {
   set_time_limit(120s)
   var seen = Screen.new(seed), rng = random.new(seed), taken_back = 0, moves_this_game = 0

@@ -1,9 +1,10 @@
 // The `!` marks, as the player sees them.
 import random
 import ./computer
-import ./testing/keystrokes { keys_for }
+import ./testing/keystrokes { keys_for, left }
 import ./testing/marks { jaw_reach }
 import ./testing/memory_file { unwritable }
+import ./testing/places { first_scores }
 import ./testing/screen { Screen }
 
 test "the same four squares stay marked as a line is picked" {
@@ -57,4 +58,30 @@ test "the marks show in the second game too, and at every level" {
   seen.expect_to_say(["Press s to swap sides."])
   seen.press("s", until: :replied)
   swim_checking_marks(edit seen, 1)
+}
+
+test "a look back has the marks in the game where the player led the shoal" {
+  seen = Screen.after(["f", " ", "v", left, left])
+  seen.expect_to_say(["move 0 of 2"])
+  expect seen.marks().size == 4
+  expect seen.marks() == jaw_reach(seen.history().positions[0].contest.game)
+}
+
+test "a look back has no marks in the game where the player hunted" {
+  var seen = Screen.after(["s"])
+  for (keys, place) in [("v", "move 1 of 1"), (left, "move 0 of 1")] {
+    seen.press(keys, until: :at_rest)
+    seen.expect_to_say([place])
+    expect seen.marks().size == 0
+  }
+}
+
+test "a look back across the swap goes by the side in the game that it shows" {
+  menu_keys = each("1f", "1s")
+  var seen = first_scores(menu_keys)
+  seen.press("s", until: :at_rest)
+  seen.press("v", until: :handled)
+  expect (seen.marks().size > 0) == (menu_keys == "1s")
+  seen.press(left.repeat(seen.history().positions.size), until: :handled)
+  expect (seen.marks().size > 0) == (menu_keys == "1f")
 }

@@ -53,7 +53,7 @@ test "3 at the scores makes the second game hard, for this match alone" {
   seen.expect_same_as(ended)
   expect not seen.text.contains("Next game")
   seen.press("n", until: :replied)
-  expect seen.highlighted == ["2 normal"]
+  expect seen.highlighted() == ["2 normal"]
   seen.press("f", until: :replied)
   seen.expect_level(:normal)
   seen.idle_to_scores()
@@ -167,7 +167,7 @@ test "the second game keeps its level through take-backs and a restart" {
   for keys in ["3s", "tt", "uu", down + down, "ll"] { seen.press(keys, until: :at_rest) }
   seen = seen.reopened()
   seen.expect_to_say(["Continue game 2 as the spinosaurus", "Level hard, 38 turns left"])
-  expect seen.highlighted == ["2 normal"]
+  expect seen.highlighted() == ["2 normal"]
   seen.press("1c", until: :at_rest)
   seen.expect_level(:hard)
   expect_reply(edit seen, down + down, "Fish D swims north.")

@@ -43,7 +43,7 @@ test "nobody moves during a look back, and a line's first end stays picked" {
   seen.press("\x1b", until: :replied)
   seen.expect_to_say(["game 1, move 1 of 1"])
   seen.press("vc", until: :at_rest)
-  expect seen.text.contains("39 turns") and seen.highlighted.size == 3
+  expect seen.text.contains("39 turns") and seen.highlighted().size == 3
 }
 
 test "moves that were taken back can't be looked at" {

@@ -141,6 +141,23 @@ test "a match that was out of reach at the start is only replaced after y" with 
   })
 }
 
+test "after a match ends out of its file's reach, c goes on from the last save" with scenarios {
+  set_time_limit(120s)
+  scenarios.run(program.main, autostart: false, () => {
+    main_host().run_function(() => io.make_folders("usb"))
+    game = launch("--seed 3 --save usb/match")
+    _ = press_each_second(game, ["f", " "])
+    main_host().run_function(() => io.rename("usb", "away"))
+    _ = press_each_second(game, List.filled(39, " "[..]) + ["s"] + List.filled(40, "tt"[..]))
+    main_host().run_function(() => io.rename("away", "usb"))
+
+    menu = press_each_second(game, ["n"])
+    expect_to_say(menu, ["Not saved", "Continue game 1 as the shoal", "39 turns left"])
+    for keys in ["c", " "] { expect_saved_unasked(press_each_second(game, [keys])) }
+    expect text_on(game).contains("38 turns until night")
+  })
+}
+
 test "a copy that was left open asks before it replaces another copy's match" with scenarios {
   set_time_limit(120s)
   scenarios.run(program.main, autostart: false, () => {
@@ -198,6 +215,29 @@ test "a device is only asked about once" with scenarios {
     game = launch("--seed 3 --save /dev/null")
     expect press_each_second(game, ["f"]).contains(question)
     expect_saved_unasked(press_each_second(game, ["y", " ", " "]))
+  })
+}
+
+test "a folder is only asked about once, and keeps what's in it" with scenarios {
+  scenarios.run(program.main, autostart: false, () => {
+    write_file("match/notes", "hello")
+    game = launch("--seed 3 --save match")
+    expect text_on(game).contains("The saved match can't be read.")
+    expect_to_say(press_each_second(game, ["f"]), [question, warning])
+    expect_to_say(press_each_second(game, ["y", " "]), ["39 turns", "Not saved"])
+    expect not text_on(game).contains(question) and read_file("match/notes") == "hello"
+    main_host().run_function(() => { expect io.list_names("match") == ["notes"] })
+  })
+}
+
+test "Ctrl-C at the question keeps the file" with scenarios {
+  scenarios.run(program.main, autostart: false, () => {
+    game = launch("--seed 3 --save match")
+    _ = press_each_second(game, ["f"])
+    write_file("match", "hello")
+    expect press_each_second(game, [" "]).contains(question)
+    game.type_text("\x03")
+    expect game.wait_for_exit(1s) == 130 and read_file("match") == "hello"
   })
 }
 

@@ -8,7 +8,7 @@ test "u brings back a caught fish, the turns and the news, as far as the start" 
   seen.expect_to_say(["B is caught!", "38 turns"])
   seen.press("u", until: :at_rest)
   seen.expect_to_say(["Swimming 12", "39 turns"])
-  expect seen.highlighted.is_empty()
+  expect seen.highlighted().is_empty()
   expect seen.news() == "The line ABC swims upstream. The spinosaurus lunges."
   seen.press("ac{right}", until: :at_rest)
   expect seen.news().ends_with("The spinosaurus paddles. B is caught!")
@@ -36,8 +36,8 @@ test "u leaves the computer's first move, and brings back whether the hunter may
 }
 
 test "u drops a pick or a preview, unless there's nothing to take back" {
-  expect Screen.after(["f", " ", "a", "u"]).highlighted.is_empty()
-  expect Screen.after(["f", "a", "u"]).highlighted == ["><A>┼┼"]
+  expect Screen.after(["f", " ", "a", "u"]).highlighted().is_empty()
+  expect Screen.after(["f", "a", "u"]).highlighted() == ["><A>┼┼"]
   Screen.after(["s", "tt", "l", "u"]).expect_same_as(Screen.after(["s"]))
   expect Screen.after(["s", "l", "u"]).news() == "Preview: The spinosaurus lunges."
 }

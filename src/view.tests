@@ -1,3 +1,4 @@
+import extra/tui { Color }
 import ./record
 import ./river { Direction }
 import ./testing/keystrokes { arrow, down, left, right, up }
@@ -42,11 +43,25 @@ test "in a whole match from the keyboard, the screen shows the real position and
 
 test "the chosen level is highlighted, and so are the picked fish" {
   var seen = Screen.new()
-  expect seen.highlighted == ["2 normal"]
+  expect seen.highlighted() == ["2 normal"]
   seen.press("3", until: :replied)
-  expect seen.highlighted == ["3 hard"]
+  expect seen.highlighted() == ["3 hard"]
   seen.press("fac", until: :replied)
-  expect seen.highlighted == ["><A>┼┼", "><B>┼┼", "><C>┼┼"]
+  expect seen.highlighted() == ["><A>┼┼", "><B>┼┼", "><C>┼┼"]
+}
+
+test "the last five turns are counted in red, in play and in a look back" {
+  var seen = screen_at(:shoal)
+  for _ in 0..33 { seen.press(" ", until: :replied) }
+  for (keys, turns, color) in [
+    (" ", 6, Color.usual),
+    (" ", 5, Color.red),
+    ("v", 5, Color.red),
+    (left, 6, Color.usual),
+  ] {
+    seen.press(keys, until: :replied)
+    expect seen.color_of("{turns} turns until night") == color
+  }
 }
 
 test "no keys cause a panic, or a tally other than twelve" (seed: u64, choices: List<u8>) {
@@ -64,6 +79,18 @@ test "no keys cause a panic, or a tally other than twelve" (seed: u64, choices: 
 
 test "a small window says what it needs" {
   expect Screen.new(size: each((79, 24), (80, 23))).text.contains("at least 80 by 24")
+}
+
+test "keys do nothing in a small window, and a large one has the same screen in its middle" {
+  var seen = screen_at(:preview)
+  before = seen.text
+  seen.resize(79, 24)
+  seen.expect_to_say(["Make the window at least 80 by 24. It's 79 by 24."])
+  seen.press("l\r", until: :at_rest)
+  seen.resize(100, 30)
+  seen.expect_to_say(["Preview: The spinosaurus lunges.", "40 turns until night"])
+  expect seen.text.lines()[3..27].join("\n")
+    == before.lines().map(row => copy (" ".repeat(10) + row).trim_end()).join("\n")
 }
 
 test "a screen of any size can be drawn" (columns: u8, rows: u8) {

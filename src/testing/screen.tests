@@ -1,6 +1,7 @@
 // Runs the whole view with no terminal, on a file in memory. Time passes only when a test waits.
 import random
 import extra/term_ui as ui
+import extra/tui { Color, Run }
 import ../app { App }
 import ../computer { Level }
 import ../contest { Contest }
@@ -24,7 +25,7 @@ pub data Screen {
   session: ui.Session,
   file: MemoryFile,
   text: Text = "",
-  highlighted: List<Text> = [],
+  rows: List<List<Run>> = [],
 }
 
 pub fn Screen.new(
@@ -54,12 +55,7 @@ fn Screen.render(edit self) {
   })
 
   @text = frame.text()
-  @highlighted.clear()
-  for row in frame.runs() {
-    for run in row {
-      if run.style.reverse { @highlighted.push(run.text.trim()) }
-    }
-  }
+  @rows = frame.runs()
 }
 
 // How long a test waits. Each of these includes the ones above it.
@@ -142,7 +138,7 @@ pub fn Screen.finish_match(edit self, skill: Level) -> Int {
   expect @contest().game.hunter == start.game.hunter
 
   // The first game's picks and news are gone.
-  expect @highlighted.is_empty() and not @text.contains("The spinosaurus ")
+  expect @highlighted().is_empty() and not @text.contains("The spinosaurus ")
   second = @finish_game(skill)
 
   (mine, theirs) = if start.human_side is :shoal { (first, second) } else { (second, first) }
@@ -173,6 +169,16 @@ pub fn Screen.pieces(self) -> Text {
 
 pub fn Screen.marks(self) -> Set<Square> { marked_squares(@text.lines()[2..18]) }
 
+fn Screen.runs(self) -> List<Run> { @rows.flat_map(row => row) }
+
+pub fn Screen.highlighted(self) -> List<Text> {
+  @runs().filter(run => run.style.reverse).map(run => copy run.text.trim())
+}
+
+pub fn Screen.color_of(self, phrase: Str) -> Color? {
+  @runs().first_where(run => run.text.contains(phrase))?.style.color
+}
+
 pub fn Screen.expect_to_say(self, phrases: [Str]) { wording.expect_to_say(@text, phrases) }
 
 // The tallies are right, each fish is drawn on its own square, and no other fish is drawn.
@@ -194,7 +200,7 @@ pub fn Screen.expect_level(self, level: Level) {
 }
 
 pub fn Screen.expect_same_as(self, other: Screen) {
-  expect @text == other.text and @highlighted == other.highlighted
+  expect @text == other.text and @highlighted() == other.highlighted()
   expect @app.play?.contest() == other.app.play?.contest()
     and @session.has_quit() == other.session.has_quit()
 }
