@@ -1,5 +1,6 @@
 // Draws the river and everything in it.
 import extra/tui { Color, Frame, Style }
+import ./contest { Contest }
 import ./game { Game }
 import ./glide { Glide }
 import ./hunter { Hunter, Stroke }
@@ -38,6 +39,15 @@ pub data Scene {
   selected: List<FishId> = [],
   shows_danger: Bool = false,
   glide: Glide? = none,
+}
+
+// The position at rest, with nothing picked or previewed.
+pub fn Scene.of(contest: Contest) -> Scene {
+  // The marks are for a player who leads the shoal, and never for one who hunts.
+  claim result.shows_danger == (contest.human_side is not :hunter)
+
+  game = contest.game
+  Scene { game, flow_of: game.hunter, shows_danger: contest.human_side is :shoal }
 }
 
 pub fn draw(edit frame: Frame, scene: Scene) {

@@ -1,10 +1,9 @@
 // The screen and the keys for looking back through a match. It can only read the match.
 import extra/term_ui as ui
-import extra/tui { Style }
 import ./board { Scene }
 import ./history { History, Position }
 import ./keys
-import ./play_view
+import ./layout
 
 // Shows the position at `at`, and returns the one to show next, or none to return to play.
 pub fn show(history: History, at: Size) -> Size? {
@@ -12,18 +11,12 @@ pub fn show(history: History, at: Size) -> Size? {
 
   positions = history.positions
   contest = positions[at].contest
-  scene = Scene {
-    game: contest.game,
-    flow_of: contest.game.hunter,
-    shows_danger: contest.human_side is :shoal,
-  }
-
-  play_view.header(title(positions, at), contest, history.level_at(at))
-  ui.canvas(height: :fixed(board.height), (edit frame) => board.draw(edit frame, scene))
+  layout.header(title(positions, at), contest, history.level_at(at))
+  layout.river(Scene.of(contest))
   if positions[at].words is some(words) { ui.text(words) }
   ui.spacer()
-  ui.label("Left, Right step   Up, Down jump to a catch or an escape", style: Style { dim: true })
-  ui.label("Esc or v return to play   ? rules   q quit", style: Style { dim: true })
+  layout.help_line("Left, Right step   Up, Down jump to a catch or an escape")
+  layout.help_line("Esc or v return to play   ? rules   q quit")
 
   var next: Size? = at
   if keys.is_pressed(:left) and at > 0 { next = at - 1 }

@@ -2,7 +2,8 @@
 import extra/term_ui as ui
 import extra/tui { Style }
 import ./computer { Level }
-import ./play_view { side_name }
+import ./layout
+import ./report { side_name }
 import ./save_file { Saved }
 
 const spinosaurus: [Str; 6] = [
@@ -83,7 +84,7 @@ pub fn menu(level: Level, saved: Saved) {
       }
     })
 
-    ui.label("? rules   q quit", style: Style { dim: true })
+    layout.help_line("? rules   q quit")
   })
 }
 
@@ -113,5 +114,5 @@ pub fn how_to_play() {
 
   ui.spacer()
   for row in flow_diagram { ui.label(row, style: Style { color: :cyan }, align: :center) }
-  ui.label("Esc back", style: Style { dim: true })
+  layout.help_line("Esc back")
 }

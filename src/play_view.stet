@@ -8,8 +8,9 @@ import ./game { Side }
 import ./history { History }
 import ./hold { Hold }
 import ./keys
+import ./layout
 import ./play { Play }
-import ./report { letter }
+import ./report { letter, side_name }
 import ./river { Direction }
 import ./shoal
 import ./swim { Swim }
@@ -18,8 +19,6 @@ import ./swim { Swim }
 pub const computer_pause = 450ms
 
 const frame_time = 45ms
-const warning_turns = 5
-const title_width = 41
 
 const arrows: [(Key, Direction, Swim); 4] = [
   (:right, :upstream, :upstream),
@@ -27,11 +26,6 @@ const arrows: [(Key, Direction, Swim); 4] = [
   (:up, :north, :north),
   (:down, :south, :south),
 ]
-
-pub table side_name(side: Side) -> Str {
-  :shoal  => "the shoal"
-  :hunter => "the spinosaurus"
-}
 
 table key_help(side: Side) -> Str {
   :shoal  => "a-l pick   arrows swim   r ride the wake   Space wait"
@@ -74,8 +68,8 @@ pub fn show(edit play: Play, edit hold: Hold) {
 fn draw(play: Play) {
   contest = play.contest()
   title = "Game {contest.game_number()} of 2: you are {side_name(contest.human_side)}"
-  header(title, contest, play.level())
-  ui.canvas(height: :fixed(board.height), (edit frame) => board.draw(edit frame, scene(play)))
+  layout.header(title, contest, play.level())
+  layout.river(scene(play))
   news(play)
   if contest.game.is_over() { return }
 
@@ -86,33 +80,8 @@ fn draw(play: Play) {
     ui.label(prompt(play), style: Style { bold: true })
   }
 
-  ui.label(key_help(contest.human_side), style: Style { dim: true })
-  ui.label("u take back   v look back   ? rules   q quit", style: Style { dim: true })
-}
-
-pub fn header(title: Str, contest: Contest, level: Level) {
-  game = contest.game
-  ui.row(() => {
-    ui.label(title, style: Style { bold: true }, width: :fixed(title_width))
-    ui.label("Level {level.name}")
-    ui.spacer()
-    style = Style { color: if game.turns_left <= warning_turns { :red } else { :usual } }
-    ui.label("{game.turns_left.with_noun("turn", "turns")} until night", style: style)
-  })
-
-  ui.row(() => {
-    fish = game.shoal
-    ui.label("Swimming {fish.swimming()}   Escaped {fish.escaped()}   Caught {fish.caught()}")
-    ui.spacer()
-    ui.label(target(contest))
-  })
-}
-
-// In the second game, this is the number to beat.
-fn target(contest: Contest) -> Text {
-  is_hunting = contest.human_side is :hunter
-  first = contest.shoal_of(if is_hunting { :human } else { :computer }) else return ""
-  "{if is_hunting { "You" } else { "The computer" }} got {first.escaped()} through"
+  layout.help_line(key_help(contest.human_side))
+  layout.help_line("u take back   v look back   ? rules   q quit")
 }
 
 fn scene(play: Play) -> Scene {
@@ -123,11 +92,11 @@ fn scene(play: Play) -> Scene {
 
   game = play.contest().game
   Scene {
+    ..Scene.of(play.contest()),
     game: play.preview?.game else game,
     flow_of: (play.glide?.from else game).hunter,
     glide: play.glide,
     selected: play.selection.ids,
-    shows_danger: play.contest().human_side is :shoal,
   }
 }
 

@@ -1,5 +1,5 @@
-// Moves and refusals, in words.
-import ./game { Game, Move, Refusal }
+// Sides, moves and refusals, in words.
+import ./game { Game, Move, Refusal, Side }
 import ./hunter { Stroke }
 import ./river { Square }
 import ./shoal { Fish, FishId }
@@ -16,6 +16,11 @@ table Event | one: Str           | many: Str {
 }
 
 pub fn letter(id: FishId) -> Char { Char(u8(Int('A') + id)) }
+
+pub table side_name(side: Side) -> Str {
+  :shoal  => "the shoal"
+  :hunter => "the spinosaurus"
+}
 
 table stroke_text(stroke: Stroke) -> Str {
   :paddle     => "paddles"

@@ -10,6 +10,7 @@ import ./contest { Outcome, Player }
 import ./game { Side }
 import ./history { History }
 import ./keys
+import ./layout
 import ./look_back
 import ./pages
 import ./play_view
@@ -151,7 +152,7 @@ fn scores(history: History, headline: Str) {
         ui.label("───", style: scores_border)
       }
 
-      ui.label(" u take back   v look back ", style: Style { dim: true })
+      layout.help_line(" u take back   v look back ")
     }))
   })
 }

@@ -169,7 +169,7 @@ test "the choice fits below the longest news, with the largest take-back count" 
   history = record.decode(contents.replace(`"taken_back":0`, `"taken_back":4294967295`))
     else panic("it didn't open")
   frame = seen.session.render((edit provider) => with ui.View = edit provider {
-    play_view.header("", history.latest().contest, history.level())
+    layout.header("", history.latest().contest, history.level())
     for _ in 0..board.height { ui.label("~") }
     ui.text(longest)
     scores(history, "")
