@@ -1,6 +1,7 @@
 // Listens for keys, whatever their case. The limits in package.stet send every key through here.
 import extra/term_ui as ui
 import extra/tui { Key }
+import ./computer { Level }
 
 // Give a letter in its small form, which is the one that `ui.key_help` lists.
 pub fn is_pressed(key: Key, help: Str = "") -> Bool {
@@ -11,4 +12,12 @@ pub fn is_pressed(key: Key, help: Str = "") -> Bool {
     :escape => ui.is_pressed(:char('O'), mods: :alt)
     else => false
   }
+}
+
+pub fn pressed_level() -> Level? {
+  for at, digit in "123".char_list() {
+    if is_pressed(:char(digit)) { return Level.all[at] }
+  }
+
+  none
 }

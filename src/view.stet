@@ -5,27 +5,16 @@ import extra/term_ui as ui
 import extra/tui { Style }
 import ./app { App }
 import ./board
-import ./computer { Level }
-import ./contest { Outcome, Player }
-import ./game { Side }
-import ./history { History }
 import ./keys
-import ./layout
 import ./look_back
 import ./pages
 import ./play_view
 import ./save_file { SaveFile }
+import ./scores
 
 const screen_rows = 24
 const dialog_width = 50
 const dialog_frame = 4  // the columns that its borders and padding take
-const scores_border = Style { color: :yellow, bold: true }
-
-table verdict(outcome: Outcome) -> Str {
-  :win  => "You win the match!"
-  :loss => "The computer wins the match."
-  :draw => "The match is a draw."
-}
 
 // This runs again after every key or timer, so the state changes only inside a handler.
 pub fn show(edit app: App) {
@@ -79,13 +68,8 @@ fn screen(edit app: App) {
     play_view.show(edit play, edit app.hold)
     if keys.is_pressed(:char('v')) { app.looking_at = play.history.positions.size - 1 }
     is_held = app.hold.shown() is not none
-    if not is_held and play.contest().can_swap() {
-      scores(play.history, "The first game is over. Press s to swap sides.")
-      if pressed_level() is some(level) { play.choose_second_level(level) }
-      if keys.is_pressed(:char('s')) { play.swap_sides() }
-    } else if not is_held and play.contest().outcome() is some(outcome) {
-      scores(play.history, "{verdict(outcome)} Press n for a new one, or q to quit.")
-      if keys.is_pressed(:char('n')) { return app.return_to_menu() }
+    if not is_held and play.contest().game.is_over() and scores.show(edit play) {
+      return app.return_to_menu()
     }
 
     // A move, a swap and a take-back each change the length, and a pass handles only one of them.
@@ -97,17 +81,9 @@ fn screen(edit app: App) {
   }
 }
 
-fn pressed_level() -> Level? {
-  for at, digit in "123".char_list() {
-    if keys.is_pressed(:char(digit)) { return Level.all[at] }
-  }
-
-  none
-}
-
 fn menu(edit app: App) {
   pages.menu(app.level, app.saved)
-  if pressed_level() is some(level) { app.level = level }
+  if keys.pressed_level() is some(level) { app.level = level }
   if keys.is_pressed(:char('s')) { app.start_or_ask(:hunter) }
   if keys.is_pressed(:char('f')) { app.start_or_ask(:shoal) }
   if app.saved is :found(_) and keys.is_pressed(:char('c')) { app.resume() }
@@ -126,34 +102,6 @@ fn replace_dialog(edit app: App, is_unreadable: Bool) {
     }
 
     ui.key_help()
-  })
-}
-
-// The keys that leave this aren't used in play, so one that's held down can't skip the result.
-fn scores(history: History, headline: Str) {
-  contest = history.latest().contest
-  ui.panel(headline, padding: (1, 0), border_style: scores_border, () => {
-    for player in Player.all {
-      name = if player is :human { "Your shoal:" } else { "Computer's shoal:" }
-      result: Text = if contest.shoal_of(player) is some(fish) {
-        "{fish.escaped()} got through, {fish.caught()} caught, {fish.swimming()} still swimming"
-      } else {
-        // The choice shares this row, since long news leaves it none of its own.
-        "swims next        Next game: {history.second_level.name} (1-3 to change)"
-      }
-
-      ui.label("{name.pad_end(19)}{result}")
-    }
-
-    // This goes on the bottom border, since long news leaves no row for it.
-    ui.overlay(:below, () => ui.row(() => {
-      if history.taken_back > 0 {
-        ui.label(" {Int(history.taken_back).with_noun("move", "moves")} taken back ")
-        ui.label("───", style: scores_border)
-      }
-
-      layout.help_line(" u take back   v look back ")
-    }))
   })
 }
 
