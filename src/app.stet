@@ -78,7 +78,8 @@ pub fn App.start(edit self, side: Side) {
 }
 
 pub fn App.save(edit self) {
-  current = @play else panic("there's no match to save")
+  edit current = @play else panic("there's no match to save")
+  current.mark_save_tried()
   @is_unsaved = not @saver.save(current.history)
 
   // More keys may have come meanwhile.

@@ -22,7 +22,15 @@ pub type Play {
 
   // Why the player's last key did nothing.
   pub readonly notice: Text? = none,
+
+  // Whether the history has changed since a save was last tried.
+  pub readonly is_save_due: Bool = false,
 }
+  // Every change to the history makes a save due, and nothing else does.
+  claim every method except [mark_save_tried] {
+    @is_save_due == (old @is_save_due or not identical(@history, old @history))
+  }
+
   // A level holds for the whole of its game.
   claim every method except [swap_sides] { @level() == old @level() }
 
@@ -98,6 +106,8 @@ pub fn Play.resume(take history: History) -> Play { Play { history, selection: S
 pub fn Play.contest(self) -> Contest { @history.latest().contest }
 pub fn Play.level(self) -> Level { @history.level() }
 
+pub fn Play.mark_save_tried(edit self) { @is_save_due = false }
+
 fn Play.is_turn_as(self, side: Side) -> Bool {
   claim result
     == (not @contest().game.is_over()
@@ -112,6 +122,7 @@ fn Play.make(edit self, move: Move) {
 
   before = @contest().game
   @history.play(move)
+  @is_save_due = true
   @selection.follow(@history.latest().contest.game.shoal)
 
   // A stroke that was previewed has been seen to move already.
@@ -254,6 +265,7 @@ pub fn Play.move_computer(edit self) {
 
   @glide = Glide { from: @contest().game }
   @history.reply()
+  @is_save_due = true
   @selection.follow(@contest().game.shoal)
   @notice = none
 }
@@ -264,7 +276,9 @@ pub fn Play.choose_second_level(edit self, level: Level) {
   // Choosing draws on no random numbers, and leaves no trace of an earlier choice.
   claim @history.second_level == level and identical(@history.positions, old @history.positions)
 
+  if level == @history.second_level { return }
   @history.choose_second_level(level)
+  @is_save_due = true
 }
 
 pub fn Play.swap_sides(edit self) {
@@ -273,6 +287,7 @@ pub fn Play.swap_sides(edit self) {
 
   // allow(slow-guard): it counts twelve fish, once in a match.
   @history.swap_sides()
+  @is_save_due = true
   @cancel()
 }
 
@@ -290,7 +305,8 @@ pub fn Play.take_back(edit self) {
   }
 
   if @history.take_back() {
-    self = Play.resume(@history)
+    @is_save_due = true
+    @cancel()
   } else {
     @notice = "Nothing to take back."
   }

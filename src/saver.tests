@@ -3,7 +3,7 @@ import random
 import ./history { Setup }
 import ./play_view { computer_pause }
 import ./testing/memory_file { MemoryFile, unwritable }
-import ./testing/places { screen_at }
+import ./testing/places { Place, screen_at }
 import ./testing/screen { Screen }
 import ./testing/wording { question }
 
@@ -50,6 +50,14 @@ test "the swap is saved before anyone moves, and so is reopening a game" {
   seen.press(each("s", "u"), until: :handled)
   expect not seen.contest().game.is_over()
   seen.expect_saved()
+}
+
+test "a key that leaves the match as it was doesn't write the file" {
+  (place, keys) = each((Place.shoal, "au\x1b"), (Place.hunter, "lu"), (Place.first_game_over, "1"))
+  var seen = screen_at(place)
+  before = seen.file
+  seen.press(keys, until: :at_rest)
+  expect seen.file == before
 }
 
 test "a take-back that arrives just as the computer replies is saved" {

@@ -64,7 +64,6 @@ fn screen(edit app: App) {
   } else if app.play is some(play) and app.looking_at is some(at) {
     app.looking_at = look_back.show(play.history, at)
   } else if edit app.play is some(play) {
-    (length, second_level) = (play.history.positions.size, play.history.second_level)
     play_view.show(edit play, edit app.hold)
     if keys.is_pressed(:char('v')) { app.looking_at = play.history.positions.size - 1 }
     is_held = app.hold.shown() is not none
@@ -72,10 +71,7 @@ fn screen(edit app: App) {
       return app.return_to_menu()
     }
 
-    // A move, a swap and a take-back each change the length, and a pass handles only one of them.
-    if play.history.positions.size != length or play.history.second_level != second_level {
-      app.save()
-    }
+    if play.is_save_due { app.save() }
   } else {
     menu(edit app)
   }
