@@ -4,7 +4,7 @@ import ./computer { Level }
 import ./game { Side }
 import ./hold { Hold }
 import ./play { Play }
-import ./save_file { SaveFile, Saved }
+import ./save_file { SaveFile, FileKind }
 import ./saver { Answer, Saver }
 
 pub data App {
@@ -12,7 +12,7 @@ pub data App {
   level: Level = :normal,
 
   // What the file held when the menu last looked.
-  saved: Saved,
+  saved: FileKind,
 
   // Saves the match that's being played, or is about to start.
   saver: Saver,
@@ -34,35 +34,35 @@ pub data App {
 }
 
 pub fn App.new(seed: u64) -> App {
-  App { rng: random.new(seed), saved: save_file.load().saved, saver: Saver.new() }
+  App { rng: random.new(seed), saved: save_file.snapshot().kind, saver: Saver.new() }
 }
 
 pub fn App.return_to_menu(edit self) {
   @play = none
-  @saved = save_file.load().saved
+  @saved = save_file.snapshot().kind
 }
 
 pub fn App.resume(edit self) {
   // Another copy may have saved since the menu opened.
-  found = save_file.load()
-  @saved = found.saved
-  :found(history) = @saved else return
+  file = save_file.snapshot()
+  @saved = file.kind
+  :saved_match(history) = @saved else return
   @play = Play.resume(history)
-  @saver = Saver.continuing(found)
+  @saver = Saver.continuing(file)
   @is_unsaved = false
 }
 
 pub fn App.start_or_ask(edit self, side: Side) {
   // It overwrites nothing but a finished match.
   claim if not (@saved is :missing
-      or (@saved is :found(kept) and kept.latest().contest.outcome() is not none)) {
+      or (@saved is :saved_match(kept) and kept.latest().contest.outcome() is not none)) {
     SaveFile.write never called and @replacing_as == side and @saver.question() is not none
   }
 
   // Another copy may have saved since the menu opened.
-  found = save_file.load()
-  @saved = found.saved
-  @saver = Saver.starting_over(found)
+  file = save_file.snapshot()
+  @saved = file.kind
+  @saver = Saver.starting_over(file)
   if @saved.is_worth_keeping() { @replacing_as = side } else { @start(side) }
 }
 

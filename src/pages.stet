@@ -4,7 +4,7 @@ import extra/tui { Style }
 import ./computer { Level }
 import ./layout
 import ./report { side_name }
-import ./save_file { Saved }
+import ./save_file { FileKind }
 
 const spinosaurus: [Str; 6] = [
   `                            .|||||.`,
@@ -38,7 +38,7 @@ const rules: [(Str, Str); 12] = [
   ),
   (
     "Jam",
-    "Two fish sent toward one square both stay put. So does one that's sent into a bank, the hunter, or a square that held a fish.",
+    "Two fish sent toward one square both stay put. So does one that's sent into a bank, the hunter, or a square that contents a fish.",
   ),
   (
     "Ride",
@@ -59,7 +59,7 @@ const flow_diagram: [Str; 3] = [
 
 const heading = Style { color: :numbered(202), bold: true }
 
-pub fn menu(level: Level, saved: Saved) {
+pub fn menu(level: Level, file: FileKind) {
   ui.column(gap: 1, padding: (12, 1), () => {
     ui.label("SPINOSAURUS AND THE SHOAL", style: heading, align: :center)
     ui.column(() => {
@@ -73,7 +73,7 @@ pub fn menu(level: Level, saved: Saved) {
     ui.column(() => {
       ui.label("s   Start as the spinosaurus, and hunt")
       ui.label("f   Start as the fish, and slip past upstream")
-      saved_match(saved)
+      offer(file)
     })
 
     ui.label("Then swap sides, and see who got more fish through.")
@@ -88,9 +88,9 @@ pub fn menu(level: Level, saved: Saved) {
   })
 }
 
-fn saved_match(saved: Saved) {
-  match saved {
-    :found(history) => {
+fn offer(file: FileKind) {
+  match file {
+    :saved_match(history) => {
       contest = history.latest().contest
       turns = contest.game.turns_left.with_noun("turn", "turns")
       ending = if contest.outcome() is none { "" } else { ", and the match is over" }

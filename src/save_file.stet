@@ -3,21 +3,25 @@ import io
 import ./history { History }
 import ./record
 
-// If a file's bytes can't be had, its Stat is all that tells whether it has changed.
-pub type Contents = bytes(List<u8>) | missing | unread(io.Stat?)
+// What the disk gave back.
+pub type Contents =
+  | bytes(List<u8>)
+  | missing
+  | no_bytes(io.Stat?)  // Its Stat is then all that tells whether the file has changed.
 
 pub port SaveFile {
   name() readonly -> Text
   read() readonly within forever -> Contents
-  write(contents: Str) keeps within forever -> saved | failed
+  write(contents: Str) keeps within forever -> written | failed
 }
 
-pub type Saved = found(History) | missing | unreadable
+// What those contents are to the player.
+pub type FileKind = saved_match(History) | missing | unreadable
 
 // A file that can't be read may be something else of the player's.
-pub fn Saved.is_worth_keeping(self) -> Bool {
+pub fn FileKind.is_worth_keeping(self) -> Bool {
   match self {
-    :found(history) => history.latest().contest.outcome() is none
+    :saved_match(history) => history.latest().contest.outcome() is none
     :missing => false
     :unreadable => true
   }
@@ -28,29 +32,29 @@ pub spec fn is_missing_or_finished(contents: Contents) -> Bool {
   record.decode(bytes) is some(kept) and kept.latest().contest.outcome() is not none
 }
 
-// What the file held, and what that turned out to be.
-pub type Found { pub readonly contents: Contents, pub readonly saved: Saved }
-  claim @saved.is_worth_keeping() != is_missing_or_finished(@contents)
+// The file as it was when it was read.
+pub type Snapshot { pub readonly contents: Contents, pub readonly kind: FileKind }
+  claim @kind.is_worth_keeping() != is_missing_or_finished(@contents)
 
-pub fn Found.new(take contents: Contents) -> Found {
-  saved: Saved = match contents {
+pub fn Snapshot.new(take contents: Contents) -> Snapshot {
+  kind: FileKind = match contents {
     :bytes(bytes) => if record.decode(bytes) is some(history) {
-      :found(history)
+      :saved_match(history)
     } else {
       :unreadable
     }
     :missing => :missing
-    :unread(_) => :unreadable
+    :no_bytes(_) => :unreadable
   }
 
-  Found { contents, saved }
+  Snapshot { contents, kind }
 }
 
 pub fn read() -> Contents {
-  if SaveFile.read() is :ok(contents) { contents } else { :unread(none) }
+  if SaveFile.read() is :ok(contents) { contents } else { :no_bytes(none) }
 }
 
-pub fn load() -> Found { Found.new(read()) }
+pub fn snapshot() -> Snapshot { Snapshot.new(read()) }
 
 // The longest match takes under 10 KB. This keeps some other, huge file from filling the memory.
 const max_bytes = 1_000_000
@@ -63,11 +67,11 @@ pub OnDisk is SaveFile {
 
   fn read(self) -> SaveFile.read {
     path = @path else return :ok(:missing)
-    stat = (io.stat(path) catch _ { return :ok(:unread(none)) }) else return :ok(:missing)
+    stat = (io.stat(path) catch _ { return :ok(:no_bytes(none)) }) else return :ok(:missing)
 
     // Reading a pipe or a terminal could wait forever.
-    if stat.kind is not :file { return :ok(:unread(stat)) }
-    :ok(:bytes(io.read(path, max_bytes) catch _ { return :ok(:unread(stat)) }))
+    if stat.kind is not :file { return :ok(:no_bytes(stat)) }
+    :ok(:bytes(io.read(path, max_bytes) catch _ { return :ok(:no_bytes(stat)) }))
   }
 
   fn write(self, contents: Str) -> SaveFile.write {
@@ -75,6 +79,6 @@ pub OnDisk is SaveFile {
 
     // This replaces the whole file at once, so neither a kill nor another copy can tear it.
     io.save(path, contents) catch _ { return :failed }
-    :saved
+    :written
   }
 }

@@ -2,7 +2,7 @@
 import io
 import ./history { History }
 import ./record
-import ./save_file { Contents, Found, SaveFile, is_missing_or_finished }
+import ./save_file { Contents, Snapshot, SaveFile, is_missing_or_finished }
 
 pub type Answer = replace | keep
 
@@ -12,7 +12,7 @@ pub type Saver {
   own: List<Contents> = [],
 
   // What was last found in the file instead, and what the player has said about just that.
-  other: Found? = none,
+  other: Snapshot? = none,
   answer: Answer? = none,
 }
   // Only the player agrees to replace a file, and that never carries over to a different one.
@@ -25,13 +25,13 @@ pub type Saver {
 pub fn Saver.new() -> Saver { Saver {} }
 
 // For a new match, which has no right to what's in the file.
-pub fn Saver.starting_over(take found: Found) -> Saver { Saver { other: found } }
+pub fn Saver.starting_over(take file: Snapshot) -> Saver { Saver { other: file } }
 
-pub fn Saver.continuing(found: Found) -> Saver { Saver { own: [found.contents] } }
+pub fn Saver.continuing(file: Snapshot) -> Saver { Saver { own: [file.contents] } }
 
 // The file that the player has to be asked about.
-pub fn Saver.question(self) -> read Found? {
-  if @other is some(other) and other.saved.is_worth_keeping() and @answer is none {
+pub fn Saver.question(self) -> read Snapshot? {
+  if @other is some(other) and other.kind.is_worth_keeping() and @answer is none {
     other
   } else {
     none
@@ -46,11 +46,11 @@ pub fn Saver.settle(edit self, answer: Answer) {
 
   // Another copy may have saved behind the question. Asking again would only help if the question
   // would now read differently, and the next save does that.
-  held = save_file.read()
-  if held == asked.contents { return }
-  found = Found.new(held)
-  if (asked.saved, found.saved) is (:found(_), :found(_)) | (:unreadable, :unreadable) {
-    @other = found
+  contents = save_file.read()
+  if contents == asked.contents { return }
+  file = Snapshot.new(contents)
+  if (asked.kind, file.kind) is (:saved_match(_), :saved_match(_)) | (:unreadable, :unreadable) {
+    @other = file
   }
 }
 
@@ -58,48 +58,48 @@ pub fn Saver.settle(edit self, answer: Answer) {
 pub fn Saver.save(edit self, history: History) -> Bool {
   // Another unfinished match, or a file that can't be read, is only replaced if the player agreed.
   claim before SaveFile.write(_) {
-    last save_file.read returned held
-      and (is_missing_or_finished(held)
-        or (old @own).has(held)
-        or (old @answer == :replace and (old @other)?.contents == held))
+    last save_file.read returned contents
+      and (is_missing_or_finished(contents)
+        or (old @own).has(contents)
+        or (old @answer == :replace and (old @other)?.contents == contents))
   }
 
-  claim result == (SaveFile.write returned :saved)
+  claim result == (SaveFile.write returned :written)
 
-  held = save_file.read()
-  if not @check(held) { return false }
+  contents = save_file.read()
+  if not @check(contents) { return false }
 
-  contents = record.encode(history)
-  if SaveFile.write(contents) is not :saved {
+  encoded = record.encode(history)
+  if SaveFile.write(encoded) is not :written {
     // A save can fail after it has replaced the file, as when the folder's sync does.
-    if save_file.read() != held { @own.push(:bytes(copy contents.bytes)) }
+    if save_file.read() != contents { @own.push(:bytes(copy encoded.bytes)) }
     return false
   }
 
-  @own = [:bytes(copy contents.bytes)]
+  @own = [:bytes(copy encoded.bytes)]
 
   // A device such as /dev/null is still there after a save, and so is the answer about it.
-  if held is not :unread(some(_)) { (@other, @answer) = (none, none) }
+  if contents is not :no_bytes(some(_)) { (@other, @answer) = (none, none) }
   true
 }
 
 // Takes note of what the file holds now, and returns whether a save may replace that.
-fn Saver.check(edit self, held: Contents) -> Bool {
+fn Saver.check(edit self, contents: Contents) -> Bool {
   // A match never asks about its own saves, or holds back from replacing them.
-  claim if (old @own).has(held) { result and @question() is none }
+  claim if (old @own).has(contents) { result and @question() is none }
 
-  if @own.has(held) {
-    self = Saver { own: [held] }
+  if @own.has(contents) {
+    self = Saver { own: [contents] }
     return true
   }
 
-  if held is :missing { return true }
-  if @other?.contents != held {
-    if held is :unread(stat) and @could_be_own(stat) { return false }
-    (@other, @answer) = (Found.new(held), none)
+  if contents is :missing { return true }
+  if @other?.contents != contents {
+    if contents is :no_bytes(stat) and @could_be_own(stat) { return false }
+    (@other, @answer) = (Snapshot.new(contents), none)
   }
 
-  @answer == :replace or (@other is some(other) and not other.saved.is_worth_keeping())
+  @answer == :replace or (@other is some(other) and not other.kind.is_worth_keeping())
 }
 
 // A failing disk may not give back this match's own save. That's no reason to ask about it.

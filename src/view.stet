@@ -27,8 +27,8 @@ pub fn show(edit app: App) {
       ui.column(height: :fill, padding: margins, () => screen(edit app))
 
       // A reply's save can raise this behind the other question, and it then waits its turn.
-      if not app.is_confirming_quit and app.saver.question() is some(found) {
-        replace_dialog(edit app, found.saved is :unreadable)
+      if not app.is_confirming_quit and app.saver.question() is some(file) {
+        replace_dialog(edit app, file.kind is :unreadable)
       }
     }
   })
@@ -82,7 +82,7 @@ fn menu(edit app: App) {
   if keys.pressed_level() is some(level) { app.level = level }
   if keys.is_pressed(:char('s')) { app.start_or_ask(:hunter) }
   if keys.is_pressed(:char('f')) { app.start_or_ask(:shoal) }
-  if app.saved is :found(_) and keys.is_pressed(:char('c')) { app.resume() }
+  if app.saved is :saved_match(_) and keys.is_pressed(:char('c')) { app.resume() }
 }
 
 fn replace_dialog(edit app: App, is_unreadable: Bool) {

@@ -14,7 +14,7 @@ pub MemoryFile is SaveFile {
     @writes += 1
     if not @is_writable { return :failed }
     @contents = contents
-    :saved
+    :written
   }
 }
 
