@@ -28,9 +28,6 @@ pub data App {
   looking_at: Size? = none,
   shows_rules: Bool = false,
   is_confirming_quit: Bool = false,
-
-  // Whether the last save failed, or was held back.
-  is_unsaved: Bool = false,
 }
 
 pub fn App.new(seed: u64) -> App {
@@ -48,8 +45,7 @@ pub fn App.resume(edit self) {
   @saved = file.kind
   :saved_match(history) = @saved else return
   @play = Play.resume(history)
-  @saver = Saver.continuing(file)
-  @is_unsaved = false
+  @saver.continue_from(file)
 }
 
 pub fn App.start_or_ask(edit self, side: Side) {
@@ -62,7 +58,7 @@ pub fn App.start_or_ask(edit self, side: Side) {
   // Another copy may have saved since the menu opened.
   file = save_file.snapshot()
   @saved = file.kind
-  @saver = Saver.starting_over(file)
+  @saver.start_over(file)
   if @saved.is_worth_keeping() { @replacing_as = side } else { @start(side) }
 }
 
@@ -80,7 +76,7 @@ pub fn App.start(edit self, side: Side) {
 pub fn App.save(edit self) {
   edit current = @play else panic("there's no match to save")
   current.mark_save_tried()
-  @is_unsaved = not @saver.save(current.history)
+  @saver.save(current.history)
 
   // More keys may have come meanwhile.
   @hold.restart()
@@ -90,7 +86,7 @@ pub fn App.save(edit self) {
 pub fn App.answer(edit self, answer: Answer) {
   claim if answer is :keep { SaveFile.write never called }
 
-  @saver.settle(answer)
+  @saver.record_answer(answer)
   match answer {
     :replace => if @replacing_as is some(side) { @start(side) } else { @save() }
     :keep => @replacing_as = none

@@ -1,4 +1,5 @@
 // A capital does what its small letter does.
+import ./save_file { SaveFile }
 import ./testing/memory_file { unwritable }
 import ./testing/places { Place, screen_at }
 import ./testing/screen { Screen }
@@ -72,7 +73,7 @@ test "on every screen, each capital does what its small letter does" {
 
   // In the middle of an unsaved match, q puts the question on top.
   if start.app.is_mid_match() and each(false, true) {
-    start.app.is_unsaved = true
+    with SaveFile = copy unwritable { start.app.save() }
     start.press("q", until: :replied)
   }
 

@@ -33,7 +33,7 @@ pub fn show(edit app: App) {
     }
   })
 
-  if app.is_unsaved {
+  if app.saver.is_unsaved {
     ui.overlay(:bottom_right, () => ui.label(" Not saved ", style: Style {
       color: :red,
       bold: true,
@@ -41,7 +41,11 @@ pub fn show(edit app: App) {
   }
 
   if keys.is_pressed(:char('q')) {
-    if app.is_mid_match() and app.is_unsaved { app.is_confirming_quit = true } else { ui.quit() }
+    if app.is_mid_match() and app.saver.is_unsaved {
+      app.is_confirming_quit = true
+    } else {
+      ui.quit()
+    }
   }
 
   if app.is_confirming_quit { quit_dialog(edit app) }
