@@ -4,21 +4,23 @@ import ./computer { Level }
 import ./game { Side }
 import ./hold { Hold }
 import ./play { Play }
-import ./save_file { SaveFile, FileKind }
+import ./save_file { FileKind, SaveFile }
 import ./saver { Answer, Saver }
 
-pub data App {
-  rng: random.Rng,
+pub data Menu {
   level: Level = :normal,
 
   // What the file held when the menu last looked.
-  saved: FileKind,
+  file: FileKind,
 
-  // Saves the match that's being played, or is about to start.
-  saver: Saver,
+  // The side that the player has chosen, while they're asked whether to replace that file.
+  chosen_side: Side? = none,
+}
 
-  // The side to start as, while the player is asked whether to replace the saved match.
-  replacing_as: Side? = none,
+pub data App {
+  rng: random.Rng,
+  menu: Menu,
+  saver: Saver = Saver.new(),
 
   // This is none on the menu.
   play: Play? = none,
@@ -31,45 +33,45 @@ pub data App {
 }
 
 pub fn App.new(seed: u64) -> App {
-  App { rng: random.new(seed), saved: save_file.snapshot().kind, saver: Saver.new() }
+  App { rng: random.new(seed), menu: Menu { file: save_file.snapshot().kind } }
 }
 
 pub fn App.return_to_menu(edit self) {
   @play = none
-  @saved = save_file.snapshot().kind
+  @menu.file = save_file.snapshot().kind
 }
 
 pub fn App.resume(edit self) {
   // Another copy may have saved since the menu opened.
-  file = save_file.snapshot()
-  @saved = file.kind
-  :saved_match(history) = @saved else return
+  snapshot = save_file.snapshot()
+  @menu.file = snapshot.kind
+  :saved_match(history) = @menu.file else return
   @play = Play.resume(history)
-  @saver.continue_from(file)
+  @saver.continue_from(snapshot)
 }
 
 pub fn App.start_or_ask(edit self, side: Side) {
   // It overwrites nothing but a finished match.
-  claim if not (@saved is :missing
-      or (@saved is :saved_match(kept) and kept.latest().contest.outcome() is not none)) {
-    SaveFile.write never called and @replacing_as == side and @saver.question() is not none
+  claim if not (@menu.file is :missing
+      or (@menu.file is :saved_match(kept) and kept.latest().contest.outcome() is not none)) {
+    SaveFile.write never called and @menu.chosen_side == side and @saver.question() is not none
   }
 
   // Another copy may have saved since the menu opened.
-  file = save_file.snapshot()
-  @saved = file.kind
-  @saver.start_over(file)
-  if @saved.is_worth_keeping() { @replacing_as = side } else { @start(side) }
+  snapshot = save_file.snapshot()
+  @menu.file = snapshot.kind
+  @saver.start_over(snapshot)
+  if @menu.file.is_worth_keeping() { @menu.chosen_side = side } else { @start(side) }
 }
 
 pub fn App.start(edit self, side: Side) {
   // The match has the side and the level that the player chose.
   claim @play is some(started)
     and started.contest().human_side == side
-    and started.level() == old @level
+    and started.level() == old @menu.level
 
-  @replacing_as = none
-  @play = Play.new(side, @level, @rng.next())
+  @menu.chosen_side = none
+  @play = Play.new(side, @menu.level, @rng.next())
   @save()
 }
 
@@ -88,8 +90,8 @@ pub fn App.answer(edit self, answer: Answer) {
 
   @saver.record_answer(answer)
   match answer {
-    :replace => if @replacing_as is some(side) { @start(side) } else { @save() }
-    :keep => @replacing_as = none
+    :replace => if @menu.chosen_side is some(side) { @start(side) } else { @save() }
+    :keep => @menu.chosen_side = none
   }
 }
 

@@ -58,7 +58,7 @@ fn screen(edit app: App) {
   }
 
   // Nothing in a match changes the level for a new one.
-  claim if old app.play is not none { app.level == old app.level }
+  claim if old app.play is not none { app.menu.level == old app.menu.level }
 
   if keys.is_pressed(:char('?')) { app.shows_rules = not app.shows_rules }
 
@@ -82,11 +82,11 @@ fn screen(edit app: App) {
 }
 
 fn menu(edit app: App) {
-  pages.menu(app.level, app.saved)
-  if keys.pressed_level() is some(level) { app.level = level }
+  pages.menu(app.menu.level, app.menu.file)
+  if keys.pressed_level() is some(level) { app.menu.level = level }
   if keys.is_pressed(:char('s')) { app.start_or_ask(:hunter) }
   if keys.is_pressed(:char('f')) { app.start_or_ask(:shoal) }
-  if app.saved is :saved_match(_) and keys.is_pressed(:char('c')) { app.resume() }
+  if app.menu.file is :saved_match(_) and keys.is_pressed(:char('c')) { app.resume() }
 }
 
 fn replace_dialog(edit app: App, is_unreadable: Bool) {
