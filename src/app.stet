@@ -24,7 +24,7 @@ pub data App {
 
   // This is none on the menu.
   play: Play? = none,
-  hold: Hold = Hold.new(),
+  hold: Hold = :off,
 
   // Which of the match's positions the player is looking back at.
   looking_at: Size? = none,
@@ -39,6 +39,11 @@ pub fn App.new(seed: u64) -> App {
 pub fn App.return_to_menu(edit self) {
   @play = none
   @menu.file = save_file.snapshot().kind
+}
+
+pub fn App.look_back(edit self) {
+  current = @play else panic("there's no match to look back at")
+  @looking_at = current.history.positions.size - 1
 }
 
 pub fn App.resume(edit self) {
@@ -79,9 +84,6 @@ pub fn App.save(edit self) {
   edit current = @play else panic("there's no match to save")
   current.mark_save_tried()
   @saver.save(current.history)
-
-  // More keys may have come meanwhile.
-  @hold.restart()
 }
 
 // Answers "Replace the saved match?", on the menu or in a match.

@@ -12,6 +12,7 @@ import ./layout
 import ./play { Play }
 import ./report { letter, side_name }
 import ./river { Direction }
+import ./scores
 import ./shoal
 import ./swim { Swim }
 
@@ -32,26 +33,33 @@ table key_help(side: Side) -> Str {
   :hunter => "arrows steer   l lunge   t thrash   Enter confirm"
 }
 
-pub fn show(edit play: Play, edit hold: Hold) {
+// A screen that the player can ask to leave play for.
+pub type Exit = look_back | menu
+
+pub fn show(edit play: Play, edit hold: Hold) -> Exit? {
   // No key makes the player's move while the screen says that it's the computer's.
-  claim if old hold.is_on() or old play.contest().to_move() == :computer {
+  claim if old hold.blocks_moves() or old play.contest().to_move() == :computer {
     History.play never called
   }
 
   // However the computer's turn ends, the screen stays in it.
   claim if old play.contest().to_move() == :computer and play.contest().to_move() != :computer {
-    hold.shown() is not none
+    hold.turn_to_draw() is not none
   }
 
-  may_move = not hold.is_on() and play.contest().to_move() == :human
-  if hold.shown() is some(held) { draw(held) } else { draw(play) }
+  may_move = not hold.blocks_moves() and play.contest().to_move() == :human
+  if hold.turn_to_draw() is some(turn) { draw(turn) } else { draw(play) }
   if play.glide is not none and ui.every("glide", frame_time) { play.advance_glide() }
   if keys.is_pressed(:char('u')) {
     if play.contest().to_move() == :computer { hold.begin(play) }
     play.take_back()
   }
 
-  if play.contest().game.is_over() { return }
+  exit: Exit? = if keys.is_pressed(:char('v')) { :look_back } else { none }
+  if play.contest().game.is_over() {
+    // The scores wait until the last move shows.
+    return if hold.turn_to_draw() is none and scores.show(edit play) { :menu } else { exit }
+  }
 
   match play.contest().human_side {
     :shoal => shoal_keys(edit play, may_move)
@@ -63,6 +71,8 @@ pub fn show(edit play: Play, edit hold: Hold) {
     hold.begin(play)
     play.move_computer()
   }
+
+  exit
 }
 
 fn draw(play: Play) {

@@ -5,8 +5,8 @@ fn render(edit session: ui.Session, edit play: Play) -> Text {
   // No key waits here, so any hold is dropped at once.
   session
     .render((edit provider) => with ui.View = edit provider {
-      var hold = Hold.new()
-      show(edit play, edit hold)
+      var hold = Hold.off
+      _ = show(edit play, edit hold)
     })
     .text()
 }

@@ -18,6 +18,7 @@ pub type Saver {
 
   // Whether the last save failed, or was held back.
   pub readonly is_unsaved: Bool = false,
+  pub readonly saves_tried: Int = 0,
 }
   // Only the player agrees to replace a file, and that never carries over to a different one.
   claim every method except [record_answer] {
@@ -77,6 +78,7 @@ pub fn Saver.save(edit self, history: History) {
 
   claim @is_unsaved != (SaveFile.write returned :written)
 
+  @saves_tried += 1
   contents = save_file.read()
   @take_note_of(contents)
   @is_unsaved = true

@@ -10,7 +10,6 @@ import ./look_back
 import ./pages
 import ./play_view
 import ./save_file { SaveFile }
-import ./scores
 
 const screen_rows = 24
 const dialog_width = 50
@@ -18,7 +17,7 @@ const dialog_frame = 4  // the columns that its borders and padding take
 
 // This runs again after every key or timer, so the state changes only inside a handler.
 pub fn show(edit app: App) {
-  app.hold.update()
+  app.hold.update(app.saver.saves_tried)
   ui.with_size((columns, rows) => {
     if columns < board.width or rows < screen_rows {
       ui.text("Make the window at least {board.width} by {screen_rows}. It's {columns} by {rows}.")
@@ -68,14 +67,13 @@ fn screen(edit app: App) {
   } else if app.play is some(play) and app.looking_at is some(at) {
     app.looking_at = look_back.show(play.history, at)
   } else if edit app.play is some(play) {
-    play_view.show(edit play, edit app.hold)
-    if keys.is_pressed(:char('v')) { app.looking_at = play.history.positions.size - 1 }
-    is_held = app.hold.shown() is not none
-    if not is_held and play.contest().game.is_over() and scores.show(edit play) {
-      return app.return_to_menu()
-    }
-
+    exit = play_view.show(edit play, edit app.hold)
     if play.is_save_due { app.save() }
+    match exit {
+      some(:look_back) => app.look_back()
+      some(:menu) => app.return_to_menu()
+      none => {}
+    }
   } else {
     menu(edit app)
   }

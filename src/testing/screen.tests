@@ -75,7 +75,7 @@ pub fn Screen.wait_until(edit self, until: Until) {
     :handled => @render()
     :shown => {
       @wait_until(:handled)
-      if @app.hold.shown() is none { return }
+      if @app.hold.turn_to_draw() is none { return }
       for _ in 0..3 { @wait(hold.beat) }
     }
     :replied => {
