@@ -3,11 +3,12 @@ import random
 import ./computer { Level }
 import ./contest { Contest }
 import ./game { Move, Side }
+import ./levels { Levels }
 import ./report
 
-// These, the second game's level and the player's moves decide the whole match. `side` is the
-// player's in the first game, and `level` is the computer's in that game.
-pub data Setup { side: Side, level: Level, seed: u64 }
+// These, the levels and the player's moves decide the whole match. `side` is the player's in the
+// first game.
+pub data Start { side: Side, seed: u64 }
 
 pub data Position {
   contest: Contest,
@@ -21,28 +22,26 @@ pub data Position {
 }
 
 pub type History {
-  pub readonly setup: Setup,
+  pub readonly start: Start,
+  pub readonly levels: Levels,
   pub readonly positions: List<Position>,
   pub readonly taken_back: u32 = 0,
-
-  // This is the first game's level, until the player chooses another between the games.
-  pub readonly second_level: Level,
 }
   // It's what playing straight through gives, whatever was taken back along the way.
-  claim not @positions.is_empty() and identical(@positions[0], @setup.start())
+  claim not @positions.is_empty() and identical(@positions[0], @start.position())
   claim every at in 1..@positions.size {
     @positions[at].follows(@positions[at - 1], @level_at(at - 1))
   }
-  claim every method { @setup == old @setup }
+  claim every method { @start == old @start and @levels.first == old @levels.first }
   claim every method except [take_back] { @taken_back == old @taken_back }
 
   // No choice of level stands while the first game is open, and none is made after the swap.
   claim if @latest().contest.game_number() == 1 and not @latest().contest.game.is_over() {
-    @second_level == @setup.level
+    @levels.second == @levels.first
   }
 
   claim every method {
-    if old @latest().contest.game_number() == 2 { @second_level == old @second_level }
+    if old @latest().contest.game_number() == 2 { @levels.second == old @levels.second }
   }
 
 // It comes from the one before by a legal move of the player's, the computer's reply or the swap.
@@ -64,7 +63,7 @@ spec fn Position.follows(self, before: Position, level: Level) -> Bool {
     }
 }
 
-fn Setup.start(self) -> Position {
+fn Start.position(self) -> Position {
   var rng = random.new(@seed)
   contest = Contest.new(@side, 1 + rng.below(5))
   Position { contest, rng }
@@ -100,15 +99,15 @@ fn Position.after_swap(self) -> Position {
   Position { contest, rng: @rng }
 }
 
-pub fn History.new(setup: Setup, taken_back: u32 = 0) -> History {
-  History { setup, positions: [setup.start()], taken_back, second_level: setup.level }
+pub fn History.new(start: Start, level: Level, taken_back: u32 = 0) -> History {
+  History { start, levels: Levels.new(level), positions: [start.position()], taken_back }
 }
 
 pub fn History.latest(self) -> read Position { @positions[@positions.size - 1] }
 
 // The level of the game that this position is in.
 pub fn History.level_at(self, at: Size) -> Level {
-  if @positions[at].contest.game_number() == 1 { @setup.level } else { @second_level }
+  @levels.of_game(@positions[at].contest.game_number())
 }
 
 pub fn History.level(self) -> Level { @level_at(@positions.size - 1) }
@@ -139,7 +138,7 @@ pub fn History.choose_second_level(edit self, level: Level) {
     only_the_swap_changes_the_round(self, earlier)
   }
 
-  @second_level = level
+  @levels.second = level
 }
 
 pub fn History.swap_sides(edit self) {
@@ -179,7 +178,7 @@ pub fn History.take_back(edit self) -> Bool {
   }) else return false
 
   @positions.truncate(at + 1)
-  if game_number == 1 { @second_level = @setup.level }
+  if game_number == 1 { @levels = Levels.new(@levels.first) }
 
   // Nobody can count this high by playing, but a saved file can say anything.
   @taken_back = @taken_back.saturating_add(1)
@@ -189,8 +188,9 @@ pub fn History.take_back(edit self) -> Bool {
 // Two matches agree for as long as the levels and the player's remaining moves do, however each
 // came to be.
 pub proof fn same_moves_give_the_same_match(one: History, other: History, at: Size) {
-  require one.setup == other.setup and at < one.positions.size and at < other.positions.size
-  require one.positions[at].contest.game_number() == 1 or one.second_level == other.second_level
+  require one.start == other.start and one.levels.first == other.levels.first
+  require at < one.positions.size and at < other.positions.size
+  require one.positions[at].contest.game_number() == 1 or one.levels.second == other.levels.second
   require every turn in 0..at {
     if one.positions[turn].contest.to_move() == :human {
       one.positions[turn + 1].move == other.positions[turn + 1].move

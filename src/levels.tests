@@ -1,5 +1,4 @@
 // Choosing each game's level, on the menu and at the scores.
-import ./computer { Level }
 import ./testing/keystrokes { down, left, right }
 import ./testing/memory_file { unwritable }
 import ./testing/places { Place, first_scores, screen_at }

@@ -3,7 +3,7 @@ import ./computer { Level }
 import ./contest { Contest }
 import ./game { Game, Move, Refusal, Side }
 import ./glide { Glide }
-import ./history { History, Setup }
+import ./history { History, Start }
 import ./hunter { Stroke }
 import ./report
 import ./river { Direction, left_of, right_of }
@@ -36,7 +36,7 @@ pub type Play {
 
   // The second game's level is the last one chosen, unless a take-back drops that choice.
   claim every method except [choose_second_level, take_back] {
-    @history.second_level == old @history.second_level
+    @history.levels.second == old @history.levels.second
   }
 
   // Nothing but the swap leads from one game to the other.
@@ -98,7 +98,7 @@ spec fn is_at_most_a_move(before: Game, after: Game) -> Bool {
 pub fn Play.new(side: Side, level: Level, seed: u64) -> Play {
   claim any lane in 1..=5 { result.contest() == Contest.new(side, lane) }
 
-  Play.resume(History.new(Setup { side, level, seed }))
+  Play.resume(History.new(Start { side, seed }, level))
 }
 
 pub fn Play.resume(take history: History) -> Play { Play { history, selection: Selection.new() } }
@@ -274,16 +274,16 @@ pub fn Play.choose_second_level(edit self, level: Level) {
   proved require @contest().can_swap()
 
   // Choosing draws on no random numbers, and leaves no trace of an earlier choice.
-  claim @history.second_level == level and identical(@history.positions, old @history.positions)
+  claim @history.levels.second == level and identical(@history.positions, old @history.positions)
 
-  if level == @history.second_level { return }
+  if level == @history.levels.second { return }
   @history.choose_second_level(level)
   @is_save_due = true
 }
 
 pub fn Play.swap_sides(edit self) {
   claim @contest().is_rematch_of(old @contest())
-  claim @level() == old @history.second_level
+  claim @level() == old @history.levels.second
 
   // allow(slow-guard): it counts twelve fish, once in a match.
   @history.swap_sides()

@@ -2,25 +2,34 @@
 // again to open it. So no file can give a position that legal play can't reach.
 import json { Json }
 import ./computer { Level }
-import ./game { Move }
-import ./history { History, Setup, same_moves_give_the_same_match }
+import ./game { Move, Side }
+import ./history { History, Start, same_moves_give_the_same_match }
+import ./levels { Levels }
+
+// `side` is the player's in the first game, and `level` is the computer's in that game.
+data Setup { side: Side, level: Level, seed: u64 }
 
 // `moves` has both sides' moves in order, with a none where the sides were swapped.
-// `second_level` is none if it's the same as the first game's, as it is in older files.
+// Older files have only one level, so the two are kept apart. Read them with `levels`.
 data Record { setup: Setup, moves: List<Move?>, taken_back: u32, second_level: Level? = none }
 
 Record is Json { is_saved = true }
 
 fn Record.of(history: History) -> Record {
-  moves = history.positions[1..].map(position => position.move)
-  second_level = if history.second_level == history.setup.level {
-    none
-  } else {
-    some(history.second_level)
+  Record {
+    setup: Setup {
+      side: history.start.side,
+      level: history.levels.first,
+      seed: history.start.seed,
+    },
+    moves: history.positions[1..].map(position => position.move),
+    taken_back: history.taken_back,
+    second_level: history.levels.other_choice(),
   }
-
-  Record { setup: history.setup, moves, taken_back: history.taken_back, second_level }
 }
+
+fn Record.start(self) -> Start { Start { side: @setup.side, seed: @setup.seed } }
+fn Record.levels(self) -> Levels { Levels.new(@setup.level, @second_level) }
 
 pub fn encode(history: History) -> Text { json.encode(Record.of(history)) }
 
@@ -40,14 +49,14 @@ spec fn has_moves(history: History, moves: [Move?]) -> Bool {
 
 fn replay(record: Record) -> History? {
   claim if result is some(opened) {
-    opened.setup == record.setup
+    opened.start == record.start()
       and opened.taken_back == record.taken_back
-      and opened.second_level == (record.second_level else record.setup.level)
+      and opened.levels == record.levels()
       and has_moves(opened, record.moves)
   }
 
-  second_level = record.second_level else record.setup.level
-  var history = History.new(record.setup, record.taken_back)
+  levels = record.levels()
+  var history = History.new(record.start(), levels.first, record.taken_back)
   for at, move in record.moves {
     invariant has_moves(history, record.moves[..at])
 
@@ -59,11 +68,11 @@ fn replay(record: Record) -> History? {
     }
 
     if history.latest().move != move { return none }
-    if history.latest().contest.can_swap() { history.choose_second_level(second_level) }
+    if history.latest().contest.can_swap() { history.choose_second_level(levels.second) }
   }
 
   // Nobody can choose a level before the first game is over.
-  if history.second_level != second_level { return none }
+  if history.levels != levels { return none }
   history
 }
 
@@ -71,9 +80,9 @@ pub proof fn what_opens_is_what_was_saved(saved: History, at: Size) {
   require at < saved.positions.size
 
   claim if decode(encode(saved)) is some(opened) {
-    opened.setup == saved.setup
+    opened.start == saved.start
       and opened.taken_back == saved.taken_back
-      and opened.second_level == saved.second_level
+      and opened.levels == saved.levels
       and opened.positions.size == saved.positions.size
       and identical(opened.positions[at], saved.positions[at])
   }

@@ -1,5 +1,4 @@
 import random
-import ./game { Side }
 
 const first_move =
   `{"swim":[{"first":{"column":1,"lane":0},"last":{"column":1,"lane":2}},"upstream"]}`
@@ -23,7 +22,7 @@ fn History.advance(edit self, edit rng: random.Rng) {
 }
 
 fn whole_match(side: Side) -> History {
-  var history = History.new(Setup { side, level: :easy, seed: u64.max_value() })
+  var history = History.new(Start { side, seed: u64.max_value() }, :easy)
   var rng = random.new(1)
   while history.latest().contest.outcome() is none { history.advance(edit rng) }
   history
@@ -41,15 +40,15 @@ test "a match with take-backs reopens as it was, wherever it was left" (
   seed: u64,
   steps: u8,
 ) {
-  var history = History.new(Setup { side, level: :easy, seed }), rng = random.new(seed)
+  var history = History.new(Start { side, seed }, :easy), rng = random.new(seed)
   for _ in 0..steps {
     if rng.below(12) == 0 { _ = history.take_back() } else { history.advance(edit rng) }
     if history.latest().contest.can_swap() { history.choose_second_level(Level.all[rng.below(3)]) }
   }
 
   opened = decode(encode(history)) else panic("it didn't open")
-  expect opened.setup == history.setup and opened.taken_back == history.taken_back
-  expect opened.second_level == history.second_level
+  expect opened.start == history.start and opened.taken_back == history.taken_back
+  expect opened.levels == history.levels
   expect opened.positions.map(one => (one.contest, one.rng.stand_in(), one.words))
     == history.positions.map(one => (one.contest, one.rng.stand_in(), one.words))
 }
@@ -95,7 +94,7 @@ fn with_second_level(contents: Str, name: Str) -> Text {
 test "each reply is at its own game's level, and the match reopens with both levels" {
   set_time_limit(120s)
   (first, second) = (each(Level.all), each(Level.all))
-  var history = History.new(Setup { side: each(Side.all), level: first, seed: 3 })
+  var history = History.new(Start { side: each(Side.all), seed: 3 }, first)
   var rng = random.new(1), level = first
   while history.latest().contest.outcome() is none {
     contest = history.latest().contest

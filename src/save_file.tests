@@ -4,7 +4,7 @@ import extra/tui
 import server/scenarios {
   HostProcess, main_host, read_file, remove_file, set_disk_fault, wait, write_file,
 }
-import ./history { Setup }
+import ./history { Start }
 import ./main as program
 import ./testing/keystrokes { left, right }
 import ./testing/machine { launch, match_on_disk, press_each_second, text_on }
@@ -296,7 +296,7 @@ test "wherever it's asked, the question shows as much of any path's end as fits"
     remove_file(path)
     game = launch("--seed 3 --save {path}")
     if is_mid_match { _ = press_each_second(game, ["1f"]) }
-    other_match = record.encode(History.new(Setup { side: :hunter, level: :easy, seed }))
+    other_match = record.encode(History.new(Start { side: :hunter, seed }, :easy))
     write_file(path, if is_match { other_match } else { "hello" })
     rows = press_each_second(game, [if is_mid_match { " " } else { "f" }]).lines()
 

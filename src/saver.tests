@@ -1,6 +1,6 @@
 // When a match is saved, and what's asked first. save_file.tests has the tests that need a disk.
 import random
-import ./history { Setup }
+import ./history { Start }
 import ./play_view { computer_pause }
 import ./testing/memory_file { MemoryFile, unwritable }
 import ./testing/places { Place, screen_at }
@@ -9,7 +9,7 @@ import ./testing/wording { question }
 
 // The file of a match at easy after this many moves and swaps, in which the player does nothing.
 fn idle_match(seed: u64, length: Int) -> Text {
-  var history = History.new(Setup { side: :shoal, level: :easy, seed })
+  var history = History.new(Start { side: :shoal, seed }, :easy)
   for _ in 0..length {
     contest = history.latest().contest
     match contest.to_move() {

@@ -40,7 +40,7 @@ pub fn show(edit play: Play) -> Bool {
 fn between_games(edit play: Play) {
   proved require play.contest().can_swap()
 
-  level_choice = "Next game: {play.history.second_level.name} (1-3 to change)"
+  level_choice = "Next game: {play.history.levels.second.name} (1-3 to change)"
   panel(play.history, "The first game is over. Press s to swap sides.", aside: level_choice)
   if keys.pressed_level() is some(level) { play.choose_second_level(level) }
   if keys.is_pressed(:char('s')) { play.swap_sides() }
