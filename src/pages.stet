@@ -38,7 +38,7 @@ const rules: [(Str, Str); 12] = [
   ),
   (
     "Jam",
-    "Two fish sent toward one square both stay put. So does one that's sent into a bank, the hunter, or a square that contents a fish.",
+    "Two fish sent toward one square both stay put. So does one that's sent into a bank, the hunter, or a square that held a fish.",
   ),
   (
     "Ride",

@@ -22,3 +22,10 @@ test "the rules explain the marks, the keys that remember and the levels, with n
   ])
   expect seen.text.contains("Esc back") and not seen.text.contains("…")
 }
+
+test "the rule about jams is shown in full" {
+  seen = Screen.after(["?"])
+  rule = "Two fish sent toward one square both stay put. "
+    + "So does one that's sent into a bank, the hunter, or a square that held a fish."
+  expect seen.text.words().list().join(" ").contains(rule)
+}
