@@ -41,11 +41,6 @@ pub fn App.return_to_menu(edit self) {
   @menu.file = save_file.snapshot().kind
 }
 
-pub fn App.look_back(edit self) {
-  current = @play else panic("there's no match to look back at")
-  @looking_at = current.history.positions.size - 1
-}
-
 pub fn App.resume(edit self) {
   // Another copy may have saved since the menu opened.
   snapshot = save_file.snapshot()

@@ -66,20 +66,22 @@ fn screen(edit app: App) {
     if keys.is_pressed(:escape) { app.shows_rules = false }
   } else if app.play is some(play) and app.looking_at is some(at) {
     app.looking_at = look_back.show(play.history, at)
-  } else if edit app.play is some(play) {
-    exit = play_view.show(edit play, edit app.hold)
-    if play.is_save_due { app.save() }
-    match exit {
-      some(:look_back) => app.look_back()
-      some(:menu) => app.return_to_menu()
-      none => {}
-    }
+  } else if app.play is not none {
+    play_screen(edit app)
   } else {
-    menu(edit app)
+    menu_screen(edit app)
   }
 }
 
-fn menu(edit app: App) {
+fn play_screen(edit app: App) {
+  edit play = app.play else panic("there's no match to show")
+  exit = play_view.show(edit play, edit app.hold)
+  if exit == :look_back { app.looking_at = play.history.positions.size - 1 }
+  if play.is_save_due { app.save() }
+  if exit == :menu { app.return_to_menu() }
+}
+
+fn menu_screen(edit app: App) {
   pages.menu(app.menu.level, app.menu.file)
   if keys.pressed_level() is some(level) { app.menu.level = level }
   if keys.is_pressed(:char('s')) { app.start_or_ask(:hunter) }
