@@ -37,7 +37,7 @@ pub type History {
 
   // No choice of level stands while the first game is open, and none is made after the swap.
   claim if @latest().contest.game_number() == 1 and not @latest().contest.game.is_over() {
-    @levels.second == @levels.first
+    @levels.other_choice() is none
   }
 
   claim every method {

@@ -10,6 +10,8 @@ pub fn Levels.new(first: Level, other_choice: Level? = none) -> Levels {
 
 // Choosing the first game's level again is the same as never choosing.
 pub fn Levels.other_choice(self) -> Level? {
+  claim (result else @first) == @second
+
   if @second == @first { none } else { @second }
 }
 

@@ -305,8 +305,7 @@ pub fn Play.take_back(edit self) {
   }
 
   if @history.take_back() {
-    @is_save_due = true
-    @cancel()
+    self = Play { ..Play.resume(@history), is_save_due: true }
   } else {
     @notice = "Nothing to take back."
   }

@@ -49,9 +49,10 @@ spec fn has_moves(history: History, moves: [Move?]) -> Bool {
 
 fn replay(record: Record) -> History? {
   claim if result is some(opened) {
-    opened.start == record.start()
+    opened.start == Start { side: record.setup.side, seed: record.setup.seed }
       and opened.taken_back == record.taken_back
-      and opened.levels == record.levels()
+      and opened.levels.first == record.setup.level
+      and opened.levels.second == (record.second_level else record.setup.level)
       and has_moves(opened, record.moves)
   }
 
