@@ -55,12 +55,18 @@ pub fn show(edit play: Play, edit hold: Hold) -> Exit? {
     play.take_back()
   }
 
-  exit: Exit? = if keys.is_pressed(:char('v')) { :look_back } else { none }
-  if play.contest().game.is_over() {
-    // The scores wait until the last move shows.
-    return if hold.turn_to_draw() is none and scores.show(edit play) { :menu } else { exit }
+  if not play.contest().game.is_over() {
+    play_turn(edit play, edit hold, may_move)
+  } else if hold.turn_to_draw() is none {
+    wants_new_match = scores.show(edit play)
+    if wants_new_match { return :menu }
   }
 
+  if keys.is_pressed(:char('v')) { :look_back } else { none }
+}
+
+// Takes the player's keys, and makes the computer's move once its pause is over.
+fn play_turn(edit play: Play, edit hold: Hold, may_move: Bool) {
   match play.contest().human_side {
     :shoal => shoal_keys(edit play, may_move)
     :hunter => hunter_keys(edit play, may_move)
@@ -71,8 +77,6 @@ pub fn show(edit play: Play, edit hold: Hold) -> Exit? {
     hold.begin(play)
     play.move_computer()
   }
-
-  exit
 }
 
 fn draw(play: Play) {
