@@ -34,25 +34,32 @@
 - A `!` goes by the jaw's reach alone, so it shows even where another fish would block that stroke. The marks are hidden for the quarter of a second in which a move glides.
 - Looking back draws each board as play did, so it has the `!` marks in the game where I led the shoal.
 - The news shows the last two moves, or only the last once the game is over.
-- Each `u` that works counts as one move taken back, with or without a reply. Otherwise it only says "Nothing to take back.", and drops no pick or preview.
+- Each `u` that works drops any pick or preview, and counts as one move taken back, with or without a reply. Otherwise it only says "Nothing to take back."
+
+### The levels
+- The top row names the level of the game that's on the screen, in a look back too.
+- The first game's scores name the next game's level, which is the first game's until I choose another. I can choose as often as I like, and reopening the first game with `u` drops the choice.
+- The menu's `c` names the level of the game that it would continue, which is the first until the swap.
 
 ### Saving
 - The match is saved when it starts, and after every move, swap, take-back and change of the next game's level. Continuing and quitting don't write the file.
 - The file is read when the menu opens, and again at `s`, `f` or `c` and before every save, in case another copy has saved since.
+- A save goes ahead unasked only if the file is missing, holds a finished match, or is still as this match last saved it, was continued from it, or had my `y` to replace it. A match is finished once its second game is over.
 - A file has changed if its bytes have. If those can't be had, its size, time and identity decide.
-- A match is unfinished until its second game is over.
+- A save replaces the whole file at once, so if two copies save at the same instant, the last wins, whole.
 - A save that fails after it has replaced the file still counts as this match's own.
 - If the disk won't give back a file that could be this match's own save, "Not saved" shows, and nothing is asked or written. It could be if it's the same size, or if the disk won't say.
 - With no home folder and no `--save`, there's no saved match, and every save fails.
-- "Not saved" shows on every screen, even the menu, which offers what the file really holds. Continuing from that file clears it. Quitting a finished match never asks.
+- Once a save has failed or been held back, "Not saved" shows until one succeeds, or I continue from the file. It shows on every screen, even the menu, which offers what the file really holds.
+- `q` asks "Give up this match?" only while "Not saved" shows in an unfinished match.
 
 ### "Replace the saved match?"
-- The question shows the path as I gave it, with � for any control character. It's cut only if it's wider than 76 columns.
+- The question shows the path as I gave it, with � for any control character. If that's wider than 76 columns, it shows as much of the end as fits. It adds "This file may not be a saved match." if the file can't be read.
+- `y` saves my match as it now stands. `n` or Esc keeps the file, and play goes on unsaved, with no more questions unless the file changes. On the menu, they keep the file and start no match.
 - If the file changes while the question shows, my answer is about the file as it is when I give it. But if a match has given way to a file that can't be read, or the other way round, `y` asks again.
 - A `y` stands if its save fails, and an `n` stands while the drive is unplugged.
 - The question waits until "Give up this match?" is answered, and `q` does nothing behind it. It goes away by itself if a reply's save goes ahead.
 
-### Continuing
-- The menu's `c` names the level of the game that it would continue, which is the first until the swap.
+### Opening a saved match
 - A saved match is legally played only if each of the computer's moves is the one that its seed and that game's level give, and no other level was chosen before the first game was over.
 - Anything but an ordinary file of at most a megabyte can't be read. A whole match takes under 10 KB.

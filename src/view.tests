@@ -5,6 +5,15 @@ import ./testing/memory_file { unwritable }
 import ./testing/places { screen_at }
 import ./testing/screen { Screen }
 
+test "the example in README.md runs as shown" {
+  expect Screen.after(["f", "ac", right]).text.lines()[18..22] == [
+    "The line ABC swims upstream.",
+    "The spinosaurus lunges.",
+    "",
+    "Swim with the arrows, or pick other fish. The jaw threatens the ! squares.",
+  ]
+}
+
 test "a player who does nothing on either side loses the match" {
   var seen = Screen.new()
   seen.press("1f", until: :replied)
