@@ -13,12 +13,12 @@ import ./testing/wording { expect_to_say, moving }
 test "the computer's turn stays on the screen for as long as the program is kept busy" {
   var seen = screen_at(:computer_moving)
   for _ in 0..5 { seen.wait(1s) }
-  seen.expect_to_say(["The computer is moving…", "40 turns"])
+  seen.expect_to_say([moving, "40 turns"])
 
   // A take-back's save keeps it busy too, even if it comes with the last beat.
   seen.session.advance(beat)
   seen.press("u", until: :handled)
-  seen.expect_to_say(["The computer is moving…"])
+  seen.expect_to_say([moving])
   seen.press(" ", until: :shown)
   seen.expect_same_as(Screen.after(["f"]))
 }

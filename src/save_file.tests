@@ -1,13 +1,10 @@
 // These tests run the real main on a simulated machine, with a disk of its own.
 import random
 import extra/tui
-import server/scenarios {
-  HostProcess, main_host, read_file, remove_file, set_disk_fault, wait, write_file,
-}
-import ./history { Start }
+import server/scenarios { main_host, read_file, remove_file, set_disk_fault, wait, write_file }
 import ./main as program
 import ./testing/keystrokes { left, right }
-import ./testing/machine { launch, match_on_disk, press_each_second, text_on }
+import ./testing/machine { launch, match_on_disk, press_each_second, press_until_scores, text_on }
 import ./testing/wording { expect_saved_unasked, expect_to_say, question, warning }
 
 test "a match continues after q or a kill" with scenarios {
@@ -106,9 +103,6 @@ test "a kill, a power cut or a failing disk loses at most what was being saved" 
   })
 }
 
-// Presses the same keys in each turn, until the game is over.
-fn play_out(game: HostProcess, keys: Str) -> Text { press_each_second(game, List.filled(40, keys)) }
-
 test "a match that was out of reach at the start is only replaced after y" with scenarios {
   answer = each("n", "y")
   scenarios.run(program.main, autostart: false, () => {
@@ -148,7 +142,9 @@ test "after a match ends out of its file's reach, c goes on from the last save" 
     game = launch("--seed 3 --save usb/match")
     _ = press_each_second(game, ["f", " "])
     main_host().run_function(() => io.rename("usb", "away"))
-    _ = press_each_second(game, List.filled(39, " "[..]) + ["s"] + List.filled(40, "tt"[..]))
+    _ = press_until_scores(game, " ")
+    _ = press_each_second(game, ["s"])
+    _ = press_until_scores(game, "tt")
     main_host().run_function(() => io.rename("away", "usb"))
 
     menu = press_each_second(game, ["n"])
@@ -163,9 +159,9 @@ test "a copy that was left open asks before it replaces another copy's match" wi
   scenarios.run(program.main, autostart: false, () => {
     first = launch("--seed 3 --save match")
     _ = press_each_second(first, ["f"])
-    _ = play_out(first, " ")
+    _ = press_until_scores(first, " ")
     _ = press_each_second(first, ["s"])
-    expect play_out(first, "tt").contains("Press n for a new one")
+    expect press_until_scores(first, "tt").contains("Press n for a new one")
 
     second = launch("--seed 3 --save match")
     expect_saved_unasked(press_each_second(second, ["f", " ", " "]))
@@ -296,7 +292,7 @@ test "wherever it's asked, the question shows as much of any path's end as fits"
     remove_file(path)
     game = launch("--seed 3 --save {path}")
     if is_mid_match { _ = press_each_second(game, ["1f"]) }
-    other_match = record.encode(History.new(Start { side: :hunter, seed }, :easy))
+    other_match = record.encode(History.new(history.Start { side: :hunter, seed }, :easy))
     write_file(path, if is_match { other_match } else { "hello" })
     rows = press_each_second(game, [if is_mid_match { " " } else { "f" }]).lines()
 

@@ -2,7 +2,7 @@ import extra/tui { Color }
 import ./computer { Level }
 import ./testing/keystrokes { left, right }
 import ./testing/memory_file { unwritable }
-import ./testing/places { screen_at }
+import ./testing/places { first_scores, screen_at }
 import ./testing/screen { Screen }
 
 test "the example in README.md runs as shown" {
@@ -122,10 +122,7 @@ test "q on the menu quits at once, but between unsaved games it asks" {
   seen.press("q", until: :replied)
   expect seen.session.has_quit()
 
-  seen = Screen.new(file: unwritable)
-  seen.press("1f", until: :replied)
-  seen.idle_to_scores()
-  seen.expect_to_say(["Press s to swap sides."])
+  seen = first_scores("1f", unwritable)
   seen.press("q", until: :replied)
   expect seen.text.contains("Give up this match?") and not seen.session.has_quit()
 }

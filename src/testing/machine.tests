@@ -27,6 +27,16 @@ pub fn press_each_second(game: HostProcess, groups: [Str]) -> Text {
   text_on(game)
 }
 
+// Presses the same keys in each turn that's left of this game, and returns the scores' screen.
+pub fn press_until_scores(game: HostProcess, keys: Str) -> Text {
+  for _ in 0..40 {
+    text = press_each_second(game, [keys])
+    if text.contains("Your shoal:") { return text }
+  }
+
+  panic("night should have fallen, but it shows {text_on(game)}")
+}
+
 // Returns within a millisecond of the screen's passing the test.
 pub fn watch(game: HostProcess, is_awaited: fn(Text) -> Bool) {
   var drawn = -1

@@ -108,7 +108,7 @@ pub fn Screen.idle_to_scores(edit self) {
 }
 
 // Types the moves that a player of this level would choose, and returns how the fish ended.
-pub fn Screen.finish_game(edit self, skill: Level) -> Shoal {
+fn Screen.finish_game(edit self, skill: Level) -> Shoal {
   var rng = random.new(1)
   @wait_until(:at_rest)
   while not @contest().game.is_over() {
