@@ -24,6 +24,7 @@
 - The fish start in the two downstream columns, on every lane but the middle one. The hunter starts facing them, with its sail in the eighth column, in a lane that's drawn once for the match and is never along a bank.
 - A line runs along or across the river, never diagonally. It may be any length, or part of a longer line, and one blocked fish holds up all of it.
 - A ride is shorter than three squares only if it leaves the river sooner.
+- The computer swims its last fish out as soon as one move can do it.
 
 ### The keys and the screen
 - Picked fish stay picked for as long as they're a line.

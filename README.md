@@ -66,7 +66,7 @@ The compiler proves these for every position and every move. The proofs start fr
 - **Your stroke** is always previewed first. Confirming it gives exactly the previewed position and words, and never panics.
 - **A take-back** returns to just before your last move of this game, and is counted, up to 4,294,967,295. The same side, levels, seed and remaining moves always give the same match. Looking back changes neither the match nor its file.
 - **Any file** opens only to a match that legal play can reach. Working that match out always ends, and can only panic by running out of stack or in the computer's search. If a saved match opens, it's the one that was saved. That it does open is only tested.
-- **A save** replaces only a finished match, what the game remembers as this match's own file, or what it remembers you agreeing to replace. That it remembers the right things is only tested. A new match asks before it replaces an unfinished one or a file that can't be read, and saying no writes nothing.
+- **A save** goes ahead only if it has just found no file, a finished match, what the game remembers as this match's own, or the very file that it remembers you agreeing to replace. That it remembers the right things is only tested. A new match asks before it replaces an unfinished one or a file that can't be read, and saying no writes nothing.
 
 The compiler also checks that the system's random numbers, the file and the keys are each reached through just one part of the program.
 
