@@ -2,6 +2,7 @@
 import random
 import extra/tui
 import server/scenarios { main_host, read_file, remove_file, set_disk_fault, wait, write_file }
+import ./history { Start }
 import ./main as program
 import ./testing/keystrokes { left, right }
 import ./testing/machine { launch, match_on_disk, press_each_second, press_until_scores, text_on }
@@ -292,7 +293,7 @@ test "wherever it's asked, the question shows as much of any path's end as fits"
     remove_file(path)
     game = launch("--seed 3 --save {path}")
     if is_mid_match { _ = press_each_second(game, ["1f"]) }
-    other_match = record.encode(History.new(history.Start { side: :hunter, seed }, :easy))
+    other_match = record.encode(History.new(Start { side: :hunter, seed }, :easy))
     write_file(path, if is_match { other_match } else { "hello" })
     rows = press_each_second(game, [if is_mid_match { " " } else { "f" }]).lines()
 
